@@ -1,0 +1,156 @@
+// What the player has to find, who is ruled out of it, and how an announcement is judged.
+import ./evidence { Evidence, fits }
+import ./ranking { Ranking, Swimmer, count_grows, everyone, place_counts_those_ahead }
+
+pub type Goal = podium | middle
+
+// A goal asks who holds each of `place_count` places in a row, starting at `first_place`.
+pub fn Goal.first_place(self, size: Size) -> Int {
+  match self {
+    :podium => 0
+    :middle => size / 2
+  }
+}
+
+pub fn Goal.place_count(self) -> Size {
+  match self {
+    :podium => 3
+    :middle => 1
+  }
+}
+
+// The best and the worst places that a swimmer could still have.
+pub data Span { best: Int, worst: Int }
+
+pub fn span_of(evidence: Evidence, swimmer: Swimmer) -> Span {
+  require evidence.has(swimmer)
+  claim result.best == evidence.count_faster(swimmer)
+  claim result.worst == evidence.size - 1 - evidence.count_slower(swimmer)
+  claim every ranking: Ranking {
+    if fits(ranking, evidence.size, evidence.heats) {
+      result.best <= ranking.places[swimmer] <= result.worst
+    }
+  } by {
+    stays_in_span(evidence, ranking, swimmer)
+  }
+
+  Span {
+    best: evidence.count_faster(swimmer),
+    worst: evidence.size - 1 - evidence.count_slower(swimmer),
+  }
+}
+
+pub fn is_ruled_out(evidence: Evidence, goal: Goal, swimmer: Swimmer) -> Bool {
+  require evidence.has(swimmer)
+  claim if goal == :podium { result == (evidence.count_faster(swimmer) >= 3) }
+  claim if goal == :middle and evidence.size % 2 == 1 {
+    result
+      == (max(evidence.count_faster(swimmer), evidence.count_slower(swimmer)) > evidence.size / 2)
+  }
+
+  // Nobody loses a medal that they could still have won.
+  claim every ranking: Ranking {
+    if result and fits(ranking, evidence.size, evidence.heats) {
+      if goal == :podium {
+        ranking.places[swimmer] >= 3
+      } else {
+        ranking.places[swimmer] != evidence.size / 2
+      }
+    }
+  }
+
+  span = span_of(evidence, swimmer)
+  first = goal.first_place(evidence.size)
+  span.best >= first + goal.place_count() or span.worst < first
+}
+
+pub fn contenders(evidence: Evidence, goal: Goal) -> List<Swimmer> {
+  everyone(evidence.size).filter(swimmer => not is_ruled_out(evidence, goal, swimmer))
+}
+
+// Whether the heats so far settle every place that the goal asks for.
+pub fn is_settled(evidence: Evidence, goal: Goal) -> Bool {
+  contenders(evidence, goal).all(swimmer => {
+    span = span_of(evidence, swimmer)
+    span.best == span.worst
+  })
+}
+
+// Judges an announcement, which names a swimmer for each of the goal's places. It returns a ranking
+// that shows it to be premature, or none if it's proved.
+pub fn refute(evidence: Evidence, goal: Goal, named: [Swimmer]) -> Ranking? {
+  require every swimmer in named { evidence.has(swimmer) }
+  spec first = goal.first_place(evidence.size)
+  claim if result is some(ranking) {
+    fits(ranking, evidence.size, evidence.heats)
+      and any at, swimmer in named { ranking.places[swimmer] != first + at }
+  }
+
+  claim if result is none {
+    every ranking: Ranking {
+      if fits(ranking, evidence.size, evidence.heats) {
+        every at, swimmer in named { ranking.places[swimmer] == first + at }
+      }
+    }
+  }
+
+  for at, swimmer in named {
+    if refute_place(evidence, swimmer, goal.first_place(evidence.size) + at) is some(ranking) {
+      return ranking
+    }
+  }
+
+  none
+}
+
+// Returns a ranking that fits and has the swimmer in some other place, if there is one.
+fn refute_place(evidence: Evidence, swimmer: Swimmer, place: Int) -> Ranking? {
+  require evidence.has(swimmer)
+  claim (result is none) == (span_of(evidence, swimmer) == Span { best: place, worst: place })
+  claim if result is some(ranking) {
+    fits(ranking, evidence.size, evidence.heats) and ranking.places[swimmer] != place
+  }
+
+  proof span_is_tight(evidence, swimmer)
+  span = span_of(evidence, swimmer)
+  if span.best != place { return evidence.best_for(swimmer) }
+  if span.worst != place { return evidence.worst_for(swimmer) }
+  none
+}
+
+proof fn stays_in_span(evidence: Evidence, ranking: Ranking, swimmer: Swimmer) {
+  require evidence.has(swimmer), fits(ranking, evidence.size, evidence.heats)
+  claim evidence.count_faster(swimmer) <= ranking.places[swimmer]
+  claim ranking.places[swimmer] <= evidence.size - 1 - evidence.count_slower(swimmer)
+
+  place_counts_those_ahead(ranking, swimmer)
+  count_grows(
+    evidence.size,
+    other => evidence.beats(other, swimmer),
+    other => ranking.is_ahead(other, swimmer),
+  )
+  count_grows(
+    evidence.size,
+    other => evidence.beats(swimmer, other),
+    other => ranking.is_ahead(swimmer, other),
+  )
+}
+
+// Both ends of a swimmer's span can really happen.
+pub proof fn span_is_tight(evidence: Evidence, swimmer: Swimmer) {
+  require evidence.has(swimmer)
+  claim evidence.best_for(swimmer).places[swimmer] == span_of(evidence, swimmer).best
+  claim evidence.worst_for(swimmer).places[swimmer] == span_of(evidence, swimmer).worst
+
+  field = range_list(0, evidence.size)
+  best = evidence.best_for(swimmer)
+  place_counts_those_ahead(best, swimmer)
+  count_same(field, other => evidence.beats(other, swimmer), other => best.is_ahead(other, swimmer))
+  worst = evidence.worst_for(swimmer)
+  place_counts_those_ahead(worst, swimmer)
+  count_same(
+    field,
+    other => evidence.beats(swimmer, other),
+    other => worst.is_ahead(swimmer, other),
+  )
+}
