@@ -113,6 +113,11 @@ pub fn Evidence.after(self, heat: Heat) -> Evidence? {
 // Returns a complete ranking that fits every heat. There always is one.
 pub fn Evidence.ranking(self) -> Ranking {
   claim fits(result, @size, @heats)
+  claim every a in 0..@size {
+    every b in 0..@size {
+      if @beats(a, b) { result.is_ahead(a, b) }
+    }
+  }
 
   @ranking_led_by(List.filled(@size, true))
 }
