@@ -107,7 +107,7 @@ pub fn Evidence.after(self, heat: Heat) -> Evidence? {
     @size,
     a => List.filled_by(@size, b => @beats(a, b) or @is_linked_by(heat, a, b)),
   )
-  Evidence { size: @size, heats: @heats + [heat], known }
+  Evidence { size: @size, heats: (copy @heats) + [heat], known }
 }
 
 // Returns a complete ranking that fits every heat. There always is one.
