@@ -61,6 +61,13 @@ pub fn Evidence.has(self, swimmer: Swimmer) -> Bool { 0 <= swimmer < @size }
 // Whether `a` is provably faster than `b`.
 pub fn Evidence.beats(self, a: Swimmer, b: Swimmer) -> Bool { is_marked(@known, a, b) }
 
+// Whether `a` is provably faster than `b`, with nobody provably between them.
+pub fn Evidence.beats_directly(self, a: Swimmer, b: Swimmer) -> Bool {
+  @beats(a, b) and not everyone(@size).any(other => @beats(a, other) and @beats(other, b))
+}
+
+pub fn Evidence.has_raced(self, swimmer: Swimmer) -> Bool { @heats.any(heat => heat.has(swimmer)) }
+
 pub fn Evidence.count_faster(self, swimmer: Swimmer) -> Int {
   everyone(@size).count(other => @beats(other, swimmer))
 }
