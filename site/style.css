@@ -18,7 +18,33 @@
 html { background: #041c2c }
 body { background: none; color: var(--foam) }
 
-.page { max-width: 1400px; margin-inline: auto; padding: 12px 24px 24px; color: var(--foam); background: none }
+.page {
+  display: flex;
+  flex-direction: column;
+  gap: 10px;
+  max-width: 1440px;
+  min-height: min(100dvh, 980px);
+  margin-inline: auto;
+  padding: 10px 24px 18px;
+  color: var(--foam);
+  background: none;
+}
+
+main {
+  display: grid;
+  flex: 1;
+  grid-template: "stage brief" auto "chart results" 1fr / minmax(0, 1fr) 300px;
+  gap: 12px;
+}
+
+.stage { grid-area: stage }
+.brief { grid-area: brief }
+.chart { grid-area: chart }
+.results { grid-area: results }
+
+.panel { border: 1px solid var(--rim); border-radius: 16px; background: #052638c4 }
+
+.primary:not(:disabled) { border-color: transparent; background: var(--mint); color: var(--deep) }
 
 @media (prefers-reduced-motion: reduce) {
   *, ::before, ::after { animation: none !important; transition: none !important }

@@ -1,15 +1,17 @@
-import ./cast { Creature }
-import ./views/portrait { Portrait }
+import ./views/chart { Chart }
 import ./views/scenery { Scenery }
+import ./views/sidebar { Brief, Results }
+import ./views/stage { Stage }
 
 view Page() {
   <div class="page dark">
     <Scenery/>
     <h1>"Heats in the Kelp"</h1>
-    <ul class="row" style.--portrait="150px">
-      for creature in Creature.all {
-        <li><Portrait creature={creature}/>{creature.title}</li>
-      }
-    </ul>
+    <main>
+      <Brief/>
+      <Stage/>
+      <Chart/>
+      <Results/>
+    </main>
   </div>
 }

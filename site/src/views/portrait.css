@@ -7,6 +7,7 @@
   max-width: none;
   height: auto;
   overflow: visible;
+  scale: -1 1;
   stroke-linecap: round;
   stroke-linejoin: round;
 }

@@ -1,4 +1,5 @@
-// The creatures' pictures. Each faces right, and takes its colors from the cast.
+// The creatures' pictures. Each takes its colors from the cast. They're drawn facing right, and
+// then mirrored, since the fastest are on the left everywhere on the page.
 import ../cast { Creature }
 
 pub view Portrait(creature: Creature) {

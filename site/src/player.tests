@@ -1,0 +1,32 @@
+// What a player does and sees, for the page tests. It knows the swimmers only by their names.
+import test_tabs { BrowserTab, css, wait }
+
+pub fn pick(tab: BrowserTab, names: Str) {
+  for name in names.words() { tab.click(css(".token[data-name={name}]")) }
+}
+
+// Runs a heat, and returns its finishing order.
+pub fn race(tab: BrowserTab, names: Str) -> List<Text> {
+  pick(tab, names)
+  tab.click("Swim!")
+  results(tab).last() else panic("the heat has no result")
+}
+
+pub fn results(tab: BrowserTab) -> List<List<Text>> {
+  tab.texts(css(".results li")).map(line => line.split_text(" › ").list().map(name => Text(name)))
+}
+
+pub fn figure(tab: BrowserTab, id: Str) -> Text { tab.texts(css("#{id}")).join("") }
+
+pub fn picked(tab: BrowserTab) -> List<Text> { tab.texts(css(".token[aria-pressed=true] .name")) }
+
+pub fn ruled_out(tab: BrowserTab) -> List<Text> { tab.texts(css(".token.out .name")) }
+
+// The number on one of a swimmer's badges, which are "faster" and "slower".
+pub fn badge(tab: BrowserTab, name: Str, which: Str) -> Text {
+  tab.texts(css(".token[data-name={name}] .count.{which}")).join("")
+}
+
+pub fn has_link(tab: BrowserTab, faster: Str, slower: Str) -> Bool {
+  tab.count(css(".links path[data-link='{faster} > {slower}']")) == 1
+}

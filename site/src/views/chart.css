@@ -1,0 +1,105 @@
+.chart { display: flex; flex-direction: column; min-width: 0; padding: 10px 12px }
+
+.axis { display: flex; justify-content: space-between; padding-inline: 6px; font-size: 12px; font-weight: 600 }
+.axis.unused { visibility: hidden }
+.axis :first-child { color: var(--gold) }
+.axis :first-child::before { content: "← " }
+.axis :last-child { color: var(--sky) }
+.axis :last-child::after { content: " →" }
+
+.scroller { display: grid; flex: 1; overflow: auto hidden; padding-block: 0 10px }
+
+.water {
+  --disc: 40px;
+  --portrait: calc(var(--disc) * 1.25);
+  position: relative;
+  min-width: calc(var(--columns) * 58px);
+  min-height: calc(var(--rows) * 60px);
+}
+
+.water.roomy { --disc: 68px; min-height: calc(var(--rows) * 104px); min-width: calc(var(--columns) * 80px) }
+
+.bench {
+  position: absolute;
+  inset: calc(var(--across) + 4px) 0 -10px;
+  border-radius: 10px;
+  background: #e8d5a012;
+  transition: inset 0.7s;
+}
+
+/* The lines wait for the swimmers to reach their new spots. */
+.links { position: absolute; inset: 0; width: 100%; height: 100%; animation: appear 0.4s 0.55s backwards }
+.links path { fill: none; stroke: #8fd3d688; stroke-width: 2; vector-effect: non-scaling-stroke }
+
+@keyframes appear {
+  from { opacity: 0 }
+}
+
+.token {
+  --ring: #5fa9b5;
+  position: absolute;
+  left: var(--along);
+  top: var(--across);
+  width: var(--disc);
+  height: var(--disc);
+  min-height: 0;
+  padding: 0;
+  border-radius: 50%;
+  translate: -50% -50%;
+  cursor: pointer;
+  transition: left 0.7s ease-in-out, top 0.7s ease-in-out, width 0.7s, height 0.7s;
+}
+
+.disc {
+  position: absolute;
+  inset: 0;
+  display: flex;
+  align-items: center;
+  justify-content: center;
+  border-radius: 50%;
+  background: radial-gradient(circle at 35% 25%, #1a5d70, #0b3a4e);
+  box-shadow: 0 0 0 1.5px var(--ring);
+  transition: box-shadow 0.15s, scale 0.15s;
+}
+
+.name {
+  position: absolute;
+  top: calc(100% + 2px);
+  left: 50%;
+  translate: -50%;
+  padding-inline: 4px;
+  border-radius: 7px;
+  font-size: 12px;
+  font-weight: 600;
+  line-height: 14px;
+  white-space: nowrap;
+  text-shadow: 0 0 3px var(--deep), 0 0 3px var(--deep);
+}
+
+.roomy .name { top: calc(100% + 5px); font-size: 14px; line-height: 18px }
+
+.count {
+  position: absolute;
+  top: -4px;
+  min-width: 16px;
+  padding-inline: 3px;
+  border-radius: 8px;
+  color: var(--deep);
+  font-size: 11px;
+  font-weight: 700;
+  line-height: 16px;
+  text-align: center;
+}
+
+.count.faster { left: -8px; background: var(--gold) }
+
+.token.out { --ring: #35606e; color: #8fb0b9 }
+.token.out .disc { background: #0a3042 }
+.token.out :global(.portrait) { filter: grayscale(0.85); opacity: 0.45 }
+.token.out .count { background: #27505f; color: #c3dbe1 }
+
+.token:hover { --fins: running }
+.token:hover .disc { scale: 1.08 }
+.token[aria-pressed="true"] { --fins: running }
+.token[aria-pressed="true"] .disc { background: #14756f; box-shadow: 0 0 0 3px var(--mint), 0 0 16px var(--mint) }
+.token[aria-pressed="true"] .name { background: var(--mint); color: var(--deep); text-shadow: none }

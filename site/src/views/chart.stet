@@ -1,0 +1,86 @@
+// The diagram, which is also where swimmers are picked. Its lines are SVG, and its swimmers are
+// buttons that lie over them.
+import ../diagram/layout { Layout, Spot, lay_out }
+import ../regatta
+import ../rules/goal { is_ruled_out }
+import ../rules/ranking { Swimmer, everyone }
+import ./portrait { Portrait }
+
+live evidence = regatta.game.evidence
+live roster = everyone(regatta.cast.size).sorted_by(swimmer => Int(regatta.cast[swimmer]))
+live layout = lay_out(@evidence, @roster)
+
+pub view Chart() {
+  <section class="chart panel" aria-label="Who must be faster than whom">
+    <div class="axis" class.unused={@evidence.heats.is_empty()} aria-hidden="true">
+      <span>"Faster"</span>
+      <span>"Slower"</span>
+    </div>
+    <div class="scroller">
+      <div
+        class="water"
+        class.roomy={@evidence.heats.is_empty()}
+        style.--columns={@layout.columns}
+        style.--rows={@layout.rows}
+      >
+        if @layout.bench_top is some(top) and top > 0.0 {
+          <div class="bench" style.--across="{percent_across(@layout, top)}%"></div>
+        }
+        <Links key={@evidence.heats.size}/>
+        for swimmer in @roster key regatta.cast[swimmer] {
+          <Token swimmer={swimmer}/>
+        }
+      </div>
+    </div>
+  </section>
+}
+
+view Links() {
+  <svg class="links" viewBox="0 0 100 100" preserveAspectRatio="none" aria-hidden="true">
+    <g>
+      for link in @layout.links key (link.faster, link.slower) {
+        <path
+          d={curve(@layout, link.route)}
+          data-link="{regatta.names[link.faster]} > {regatta.names[link.slower]}"
+        />
+      }
+    </g>
+  </svg>
+}
+
+view Token(swimmer: Swimmer) {
+  live creature = regatta.cast[swimmer]
+  live spot = @layout.spots[swimmer]
+  live faster = @evidence.count_faster(swimmer)
+
+  <button
+    class="token plain"
+    class.out={is_ruled_out(@evidence, regatta.round.goal, swimmer)}
+    data-name={@creature.title}
+    aria-label={@creature.title}
+    aria-pressed={regatta.picks.has(swimmer)}
+    style.--along="{@spot.along * 100.0}%"
+    style.--across="{percent_across(@layout, @spot.across)}%"
+    on.click={regatta.toggle(swimmer)}
+  >
+    <span class="disc"><Portrait creature={@creature}/></span>
+    <span class="name">{@creature.title}</span>
+    if @faster > 0 { <span class="count faster">"{@faster}"</span> }
+  </button>
+}
+
+fn percent_across(layout: Layout, across: F64) -> F64 { across / layout.rows * 100.0 }
+
+// A path that leaves each of its spots level, and arrives at the next one level too.
+fn curve(layout: Layout, route: [Spot]) -> Text {
+  points = route.map(spot => (spot.along * 100.0, percent_across(layout, spot.across)))
+  var path = "M {points[0].0} {points[0].1}"
+  for step in 1..points.size {
+    (from_x, from_y) = points[step - 1]
+    (x, y) = points[step]
+    halfway = (from_x + x) / 2.0
+    path.add(" C {halfway} {from_y} {halfway} {y} {x} {y}")
+  }
+
+  path
+}

@@ -1,0 +1,16 @@
+.brief, .results { padding: 14px 16px }
+h2 { margin: 0 0 4px; font-size: 21px }
+p { margin: 0; color: var(--mist) }
+
+.brief { display: flex; flex-direction: column; justify-content: space-between; gap: 8px }
+.brief h2 { margin: 0 }
+dl { display: flex; justify-content: space-around; gap: 8px; margin: 0 }
+dl div { display: flex; flex-direction: column-reverse; align-items: center }
+dt { color: var(--mist); font-size: 12px }
+dd { margin: 0; font-size: 28px; font-weight: 700; line-height: 1.15; font-variant-numeric: tabular-nums }
+
+.results h2 { font-size: 17px }
+ol { margin: 0; padding-left: 22px; font-size: 13px }
+li { margin: 0; padding-block: 4px; border-bottom: 1px solid var(--rim) }
+li:last-child { border: 0; color: var(--mint) }
+li::marker { color: var(--mist); font-size: 11px }

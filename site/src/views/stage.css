@@ -1,0 +1,4 @@
+.stage { display: flex; flex-direction: column; min-width: 0; overflow: hidden }
+.bar { display: flex; align-items: center; gap: 8px; min-height: 58px; padding: 6px 12px 6px 16px }
+.bar button { flex: none }
+.primary { min-width: 104px; font-weight: 700 }
