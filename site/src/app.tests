@@ -51,3 +51,35 @@ test "each line runs from the faster swimmer's button to the slower one's" {
   expect (line.x + line.width - (slower.x + slower.width / 2.0)).abs() < 3.0
   expect (line.y - (faster.y + faster.height / 2.0)).abs() < 3.0
 }
+
+test "a result is held back until the finish, and then the course and the list agree" {
+  tab = open_tab("/")
+  pick(tab, "Aria Bobbin Conga Delphi")
+  tab.double_click("Swim!")
+  wait(2s)
+  expect figure(tab, "message") == "They're off!" and results(tab).is_empty()
+  expect tab.count(css(".links path")) == 0 and tab.count(css(".placing")) == 0
+  wait(1s)
+  [order] = results(tab) else panic("there should be one heat")
+  expect tab.texts(css(".placing")).sorted()
+    == ["1st {order[0]}", "2nd {order[1]}", "3rd {order[2]}", "4th {order[3]}"]
+  expect figure(tab, "message") == "{order[0]} wins heat 1. {order[3]} is off the podium."
+}
+
+test "the next heat can be picked during a race, but can't start" {
+  tab = open_tab("/")
+  pick(tab, "Aria Bobbin")
+  tab.click("Swim!")
+  pick(tab, "Conga Delphi")
+  expect tab.is_disabled("Swim!") and tab.count(css(".racer")) == 2
+  wait(3s)
+  expect tab.texts(css(".starter")) == ["Conga", "Delphi"] and not tab.is_disabled("Swim!")
+  tab.click("Take out Conga")
+  expect picked(tab) == ["Delphi"]
+}
+
+test "a swimmer who doesn't fit on the course is turned away with a reason" {
+  tab = open_tab("/")
+  pick(tab, "Aria Bobbin Conga Delphi Eddy Fizz")
+  expect figure(tab, "message") == "There's no room for Fizz. Take someone out first."
+}

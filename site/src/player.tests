@@ -9,6 +9,7 @@ pub fn pick(tab: BrowserTab, names: Str) {
 pub fn race(tab: BrowserTab, names: Str) -> List<Text> {
   pick(tab, names)
   tab.click("Swim!")
+  wait(3s)
   results(tab).last() else panic("the heat has no result")
 }
 

@@ -1,9 +1,17 @@
-// The page's state: the game that's being played, and the heat that's being picked.
+// The page's state: the game that's being played, and the heat that's being picked or swum.
 import ./cast { Creature, draw }
 import ./rules/current { decide }
+import ./rules/evidence { Heat }
 import ./rules/game { Game, Move }
 import ./rules/ranking { Swimmer }
 import ./rules/round { Round }
+import ./wording
+
+// The animations in views/course.css take this long.
+const race_time = 2400ms
+
+// `lanes` is the order that the swimmers were picked in, and `heat` the order that they finish in.
+pub data Race { lanes: List<Swimmer>, heat: Heat, before: Game }
 
 pub var round = Round.kelp_cup
 var seed = Random.below(1_000_000_000)
@@ -11,23 +19,51 @@ var moves: List<Move> = []
 
 pub var picks: List<Swimmer> = []
 
+// A race stays on the course after it's over, until the next pick.
+pub var race: Race? = none
+
+// What has just happened. It's shown in place of the usual prompt.
+pub var notice = ""
+
 pub live cast: List<Creature> = draw(@seed, @round.size)
 pub live names: List<Text> = @cast.map(creature => creature.title)
-pub live game = Game.replay(@round, @moves)
-pub live can_race = @game.can_race(@picks)
+pub live is_racing = swim.running
+live latest = Game.replay(@round, @moves)
+
+// A result is recorded as its race starts, but the page doesn't show it until the finish.
+pub live game: Game = if @is_racing and @race is some(race) { race.before } else { @latest }
+pub live can_race = not @is_racing and @game.can_race(@picks)
 
 pub fn toggle(swimmer: Swimmer) {
   if @picks.has(swimmer) {
-    @picks.retain(other => other != swimmer)
+    set_picks(@picks.filter(other => other != swimmer))
   } else if @picks.size < @round.lanes {
-    @picks.push(swimmer)
+    set_picks(@picks + [swimmer])
+  } else {
+    @notice = "There's no room for {@names[swimmer]}. Take someone out first."
   }
 }
 
-pub fn clear_picks() { @picks = [] }
+pub fn clear_picks() { set_picks([]) }
 
-pub fn swim() {
-  if not @can_race { return }
-  @moves.push(:heat(decide(@game.evidence, @round.goal, @picks)))
+fn set_picks(take swimmers: List<Swimmer>) {
+  @picks = swimmers
+  @notice = ""
+  if not @is_racing { @race = none }
+}
+
+pub action swim() {
+  skip if running
+
+  before = copy @latest
+  if not before.can_race(@picks) { return }
+  heat = decide(before.evidence, @round.goal, @picks)
+  @race = Race { lanes: @picks, heat, before }
   @picks = []
+  @moves.push(:heat(heat))
+  if not Window.matches_media("(prefers-reduced-motion: reduce)") { await sleep(race_time) }
+  @notice = wording.commentary(before, @latest.evidence, @names)
+
+  // The player may have begun to pick the next heat already.
+  if not @picks.is_empty() { @race = none }
 }

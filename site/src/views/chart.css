@@ -10,14 +10,11 @@
 .scroller { display: grid; flex: 1; overflow: auto hidden; padding-block: 0 10px }
 
 .water {
-  --disc: 40px;
-  --portrait: calc(var(--disc) * 1.25);
+  container-type: size;
   position: relative;
-  min-width: calc(var(--columns) * 58px);
-  min-height: calc(var(--rows) * 60px);
+  min-width: calc(var(--columns) * 56px);
+  min-height: calc(var(--rows) * 58px);
 }
-
-.water.roomy { --disc: 68px; min-height: calc(var(--rows) * 104px); min-width: calc(var(--columns) * 80px) }
 
 .bench {
   position: absolute;
@@ -35,7 +32,10 @@
   from { opacity: 0 }
 }
 
+/* The swimmers are as large as the rows and columns leave room for. */
 .token {
+  --disc: clamp(36px, min(62cqh / var(--rows), 60cqw / var(--columns)), 72px);
+  --portrait: calc(var(--disc) * 1.2);
   --ring: #5fa9b5;
   position: absolute;
   left: var(--along);
@@ -47,7 +47,7 @@
   border-radius: 50%;
   translate: -50% -50%;
   cursor: pointer;
-  transition: left 0.7s ease-in-out, top 0.7s ease-in-out, width 0.7s, height 0.7s;
+  transition: left 0.7s ease-in-out, top 0.7s ease-in-out;
 }
 
 .disc {
@@ -69,14 +69,12 @@
   translate: -50%;
   padding-inline: 4px;
   border-radius: 7px;
-  font-size: 12px;
+  font-size: clamp(12px, var(--disc) / 4.5, 14px);
   font-weight: 600;
-  line-height: 14px;
+  line-height: 1.2;
   white-space: nowrap;
   text-shadow: 0 0 3px var(--deep), 0 0 3px var(--deep);
 }
-
-.roomy .name { top: calc(100% + 5px); font-size: 14px; line-height: 18px }
 
 .count {
   position: absolute;

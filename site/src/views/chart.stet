@@ -17,12 +17,7 @@ pub view Chart() {
       <span>"Slower"</span>
     </div>
     <div class="scroller">
-      <div
-        class="water"
-        class.roomy={@evidence.heats.is_empty()}
-        style.--columns={@layout.columns}
-        style.--rows={@layout.rows}
-      >
+      <div class="water" style.--columns={@layout.columns} style.--rows={@layout.rows}>
         if @layout.bench_top is some(top) and top > 0.0 {
           <div class="bench" style.--across="{percent_across(@layout, top)}%"></div>
         }

@@ -1,0 +1,70 @@
+// The sentences that the page works out from the evidence. `names` has a name for each swimmer.
+import ./rules/evidence { Evidence }
+import ./rules/game { Game }
+import ./rules/goal { Goal, contenders }
+import ./rules/ranking { Swimmer }
+
+// Places are counted from 0, so place 0 is "1st".
+pub fn ordinal(place: Int) -> Text {
+  number = place + 1
+  suffix = match number % 10 {
+    _ if number / 10 == 1 => "th"
+    1 => "st"
+    2 => "nd"
+    3 => "rd"
+    else => "th"
+  }
+
+  "{number}{suffix}"
+}
+
+// Names a few swimmers, and counts the rest if there are many.
+fn roll_call(swimmers: [Swimmer], names: [Text]) -> Text {
+  listed = swimmers.map(swimmer => names[swimmer]).sorted()
+  if listed.size > 5 {
+    return "{listed[..4].join(", ")} and {listed.size - 4} others"
+  }
+
+  if listed.size < 2 { return listed.join("") }
+  "{listed[..listed.size - 1].join(", ")} and {listed[listed.size - 1]}"
+}
+
+table out_of(goal: Goal) -> Str {
+  :podium => "off the podium"
+  :middle => "out of the middle"
+}
+
+// Tells what a heat changed.
+pub fn commentary(before: Game, after: Evidence, names: [Text]) -> Text {
+  heat = after.heats.last() else return ""
+  goal = before.round.goal
+  left = contenders(after, goal)
+  dropped = contenders(before.evidence, goal).filter(swimmer => not left.has(swimmer))
+  news = match dropped.size {
+    0 => "Nobody new is {out_of(goal)}."
+    1 => "{roll_call(dropped, names)} is {out_of(goal)}."
+    else => "{roll_call(dropped, names)} are {out_of(goal)}."
+  }
+
+  "{names[heat[0]]} wins heat {after.heats.size}. {news}"
+}
+
+// Tells the player what to do next, while a heat is being picked.
+pub fn lineup_prompt(game: Game, picks: [Swimmer]) -> Text {
+  lanes = game.round.lanes
+  free = lanes - picks.size
+  if picks.is_empty() {
+    return "Pick up to {lanes} swimmers below for heat {game.evidence.heats.size + 1}."
+  }
+
+  if picks.size == 1 { return "It takes at least two to race." }
+  if is_foregone(game.evidence, picks) {
+    return "The diagram already shows how this heat would end."
+  }
+
+  if free == 0 { "The lanes are full. Send them off!" } else { "There's room for {free} more." }
+}
+
+fn is_foregone(evidence: Evidence, picks: [Swimmer]) -> Bool {
+  picks.all(a => picks.all(b => a == b or evidence.beats(a, b) or evidence.beats(b, a)))
+}

@@ -1,0 +1,22 @@
+const names: List<Text> = ["Al", "Bo", "Cy", "Di", "Ed", "Flo", "Gus", "Hal", "Ivy"]
+
+expect [0, 1, 2, 3, 10, 11, 12, 20, 21, 22].map(place => ordinal(place)).join(" ")
+  == "1st 2nd 3rd 4th 11th 12th 13th 21st 22nd 23rd"
+
+expect roll_call([1], names) == "Bo"
+expect roll_call([2, 0, 1], names) == "Al, Bo and Cy"
+expect roll_call([0, 1, 2, 3, 4, 5], names) == "Al, Bo, Cy, Di and 2 others"
+
+test "the commentary names only those whom this heat ruled out" {
+  before = Game.replay(:kelp_cup, [:heat([0, 1, 2, 3])])
+  after = before.evidence.after([4, 0]) else panic("it's allowed")
+  expect commentary(before, after, names) == "Ed wins heat 2. Cy is off the podium."
+  quiet = before.evidence.after([0, 4]) else panic("it's allowed")
+  expect commentary(before, quiet, names) == "Al wins heat 2. Nobody new is off the podium."
+}
+
+test "the player is warned of a heat that can't tell them anything" {
+  game = Game.replay(:kelp_cup, [:heat([0, 1]), :heat([1, 2])])
+  expect lineup_prompt(game, [2, 0]) == "The diagram already shows how this heat would end."
+  expect lineup_prompt(game, [2, 0, 3]) == "There's room for 2 more."
+}
