@@ -44,6 +44,12 @@ main {
 
 .panel { border: 1px solid var(--rim); border-radius: 16px; background: #052638c4 }
 
+h1, h2 { margin: 0; font-family: var(--font-heading) }
+
+dialog { border: 1px solid var(--rim); background: #083247; color: var(--foam) }
+dialog h2 { font-size: 28px }
+
+.primary:disabled { background: #ffffff1f; color: var(--foam) }
 .primary:not(:disabled) { border-color: transparent; background: var(--mint); color: var(--deep) }
 
 @media (prefers-reduced-motion: reduce) {

@@ -1,4 +1,6 @@
+import ./announcing
 import ./views/chart { Chart }
+import ./views/rebuttal { RebuttalDialog }
 import ./views/scenery { Scenery }
 import ./views/sidebar { Brief, Results }
 import ./views/stage { Stage }
@@ -13,5 +15,6 @@ view Page() {
       <Chart/>
       <Results/>
     </main>
+    if announcing.rebuttal is some(rebuttal) { <RebuttalDialog rebuttal={rebuttal}/> }
   </div>
 }

@@ -31,3 +31,32 @@ pub fn badge(tab: BrowserTab, name: Str, which: Str) -> Text {
 pub fn has_link(tab: BrowserTab, faster: Str, slower: Str) -> Bool {
   tab.count(css(".links path[data-link='{faster} > {slower}']")) == 1
 }
+
+pub fn call_out(tab: BrowserTab, names: Str) {
+  tab.click(css(".announce"))
+  pick(tab, names)
+  tab.click("Announce!")
+}
+
+// Plays the first six heats of the well-known method, and returns the five who could be second or
+// third, along with the winner.
+pub fn race_groups_and_winners(tab: BrowserTab) -> (Text, List<Text>) {
+  groups = [
+    race(tab, "Aria Bobbin Conga Delphi Eddy"),
+    race(tab, "Fizz Gala Hiccup Inky Juno"),
+    race(tab, "Kipper Lasso Marina Nutmeg Ozzie"),
+    race(tab, "Petra Quill Ripple Selkie Tango"),
+    race(tab, "Udon Vela Wisp Xeno"),
+  ]
+  final = race(tab, groups.map(group => group[0]).join(" "))
+  ranked = groups.sorted_by(group => final.find(group[0]) else 0)
+  (final[0], [ranked[0][1], ranked[0][2], final[1], ranked[1][1], final[2]])
+}
+
+pub fn win_the_cup(tab: BrowserTab) -> List<Text> {
+  (winner, rivals) = race_groups_and_winners(tab)
+  last = race(tab, rivals.join(" "))
+  podium: List<Text> = [winner, last[0], last[1]]
+  call_out(tab, podium.join(" "))
+  podium
+}

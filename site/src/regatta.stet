@@ -34,6 +34,8 @@ live latest = Game.replay(@round, @moves)
 pub live game: Game = if @is_racing and @race is some(race) { race.before } else { @latest }
 pub live can_race = not @is_racing and @game.can_race(@picks)
 
+pub fn record(move: Move) { @moves.push(move) }
+
 pub fn toggle(swimmer: Swimmer) {
   if @picks.has(swimmer) {
     set_picks(@picks.filter(other => other != swimmer))
@@ -60,7 +62,7 @@ pub action swim() {
   heat = decide(before.evidence, @round.goal, @picks)
   @race = Race { lanes: @picks, heat, before }
   @picks = []
-  @moves.push(:heat(heat))
+  record(:heat(heat))
   if not Window.matches_media("(prefers-reduced-motion: reduce)") { await sleep(race_time) }
   @notice = wording.commentary(before, @latest.evidence, @names)
 

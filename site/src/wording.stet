@@ -2,7 +2,8 @@
 import ./rules/evidence { Evidence }
 import ./rules/game { Game }
 import ./rules/goal { Goal, contenders }
-import ./rules/ranking { Swimmer }
+import ./rules/ranking { Ranking, Swimmer, everyone }
+import ./rules/round { Round }
 
 // Places are counted from 0, so place 0 is "1st".
 pub fn ordinal(place: Int) -> Text {
@@ -67,4 +68,48 @@ pub fn lineup_prompt(game: Game, picks: [Swimmer]) -> Text {
 
 fn is_foregone(evidence: Evidence, picks: [Swimmer]) -> Bool {
   picks.all(a => picks.all(b => a == b or evidence.beats(a, b) or evidence.beats(b, a)))
+}
+
+pub fn finish(heat: [Swimmer], names: [Text]) -> Text {
+  heat.map(swimmer => names[swimmer]).join(" › ")
+}
+
+pub fn announcing_prompt(round: Round, steps: [Swimmer?]) -> Text {
+  at = steps.find(none) else return "It only counts if no other answer fits the results."
+  "Who must be {ordinal(round.goal.first_place(round.size) + at)}? Pick them below."
+}
+
+// Points out where a ranking contradicts an announcement.
+pub fn objection(game: Game, named: [Swimmer], ranking: Ranking, names: [Text]) -> Text {
+  first = game.round.goal.first_place(game.round.size)
+  order = ranking.order()
+  at = everyone(named.size).first_where(at => order[first + at] != named[at]) else return ""
+  (called, place) = (named[at], first + at)
+  opening = if game.evidence.heats.is_empty() {
+    "With no heats run, this ranking is as good as any"
+  } else {
+    "This ranking fits every heat that you've run"
+  }
+
+  "{opening}, and it has {names[order[place]]} {ordinal(place)}, with {names[called]} {ordinal(ranking.places[called])}."
+}
+
+pub fn victory(game: Game) -> Text {
+  heats = game.evidence.heats.size.with_noun("heat", "heats")
+  calls = if game.false_calls == 0 {
+    ""
+  } else {
+    " and {game.false_calls.with_noun("false call", "false calls")}"
+  }
+
+  over = game.score() - game.round.par
+  against_par = if over == 0 {
+    "par"
+  } else if over < 0 {
+    "{-over} under par"
+  } else {
+    "{over} over par"
+  }
+
+  "Proved in {heats}{calls}. That's {against_par}{if game.is_coached { ", with coaching" } else { "" }}."
 }

@@ -1,3 +1,5 @@
+import ./rules/game { Move }
+
 const names: List<Text> = ["Al", "Bo", "Cy", "Di", "Ed", "Flo", "Gus", "Hal", "Ivy"]
 
 expect [0, 1, 2, 3, 10, 11, 12, 20, 21, 22].map(place => ordinal(place)).join(" ")
@@ -19,4 +21,18 @@ test "the player is warned of a heat that can't tell them anything" {
   game = Game.replay(:kelp_cup, [:heat([0, 1]), :heat([1, 2])])
   expect lineup_prompt(game, [2, 0]) == "The diagram already shows how this heat would end."
   expect lineup_prompt(game, [2, 0, 3]) == "There's room for 2 more."
+}
+
+test "an objection is about the first place that's contradicted" {
+  game = Game.replay(:kelp_cup, [:heat([0, 1])])
+  expect objection(game, [0, 1, 2], Ranking.by([0, 3, 2, 1]), names)
+    == "This ranking fits every heat that you've run, and it has Di 2nd, with Bo 4th."
+}
+
+test "a victory counts false calls against par" {
+  heats: List<Move> = [:heat([0, 1, 2, 3]), :heat([3, 4, 5, 6]), :heat([6, 7, 8])]
+  expect victory(Game.replay(:rock_pool, heats)) == "Proved in 3 heats. That's 1 under par."
+  slips: List<Move> = [:announcement([0]), :announcement([1]), :hint]
+  expect victory(Game.replay(:rock_pool, heats + slips))
+    == "Proved in 3 heats and 2 false calls. That's 1 over par, with coaching."
 }

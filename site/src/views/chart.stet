@@ -1,5 +1,7 @@
 // The diagram, which is also where swimmers are picked. Its lines are SVG, and its swimmers are
 // buttons that lie over them.
+import ../announcing
+import ../controls
 import ../diagram/layout { Layout, Spot, lay_out }
 import ../regatta
 import ../rules/goal { is_ruled_out }
@@ -51,12 +53,13 @@ view Token(swimmer: Swimmer) {
   <button
     class="token plain"
     class.out={is_ruled_out(@evidence, regatta.round.goal, swimmer)}
+    class.named={announcing.named.has(swimmer) or regatta.game.winners.has(swimmer)}
     data-name={@creature.title}
     aria-label={@creature.title}
-    aria-pressed={regatta.picks.has(swimmer)}
+    aria-pressed={controls.chosen.has(swimmer)}
     style.--along="{@spot.along * 100.0}%"
     style.--across="{percent_across(@layout, @spot.across)}%"
-    on.click={regatta.toggle(swimmer)}
+    on.click={controls.choose(swimmer)}
   >
     <span class="disc"><Portrait creature={@creature}/></span>
     <span class="name">{@creature.title}</span>

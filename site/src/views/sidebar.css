@@ -14,3 +14,7 @@ ol { margin: 0; padding-left: 22px; font-size: 13px }
 li { margin: 0; padding-block: 4px; border-bottom: 1px solid var(--rim) }
 li:last-child { border: 0; color: var(--mint) }
 li::marker { color: var(--mist); font-size: 11px }
+
+.penalty dd { color: var(--coral) }
+.announce { border: 1px solid var(--gold); background: #ffd1661a; color: var(--gold); font-weight: 700 }
+.announce:hover:not(:disabled) { background: #ffd16633 }

@@ -1,6 +1,8 @@
 // What the round asks for, how it's going, and the heats so far.
+import ../announcing
 import ../regatta
 import ../rules/goal { contenders }
+import ../wording
 
 pub view Brief() {
   live round = regatta.round
@@ -10,12 +12,20 @@ pub view Brief() {
     <p>"Find the three fastest of {@round.size}, in order. The course has {@round.lanes} lanes."</p>
     <dl>
       <div><dt>"Heats"</dt><dd id="heats">"{regatta.game.evidence.heats.size}"</dd></div>
+      if regatta.game.false_calls > 0 {
+        <div class="penalty">
+          <dt>"False calls"</dt><dd id="false-calls">"{regatta.game.false_calls}"</dd>
+        </div>
+      }
       <div><dt>"Par"</dt><dd id="par">"{@round.par}"</dd></div>
       <div>
         <dt>"Still in it"</dt>
         <dd id="contenders">"{contenders(regatta.game.evidence, @round.goal).size}"</dd>
       </div>
     </dl>
+    <button class="announce" disabled={not announcing.can_begin} on.click={announcing.begin()}>
+      "Name the podium"
+    </button>
   </section>
 }
 
@@ -31,7 +41,7 @@ pub view Results() {
     }
     <ol>
       for number, heat in @heats key number {
-        <li>{heat.map(swimmer => regatta.names[swimmer]).join(" › ")}</li>
+        <li>{wording.finish(heat, regatta.names)}</li>
       }
     </ol>
   </section>

@@ -3,3 +3,5 @@
 .bar button { flex: none }
 .primary { min-width: 104px; font-weight: 700 }
 #message { flex: 1; margin: 0; font-size: 15px; line-height: 1.3 }
+.bar .golden:not(:disabled) { background: var(--gold) }
+.stage:focus-visible { outline: none }

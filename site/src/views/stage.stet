@@ -1,9 +1,15 @@
-// The top of the page, where heats are run.
+// The top of the page, where heats are run and announcements are made.
+import ../announcing
 import ../regatta
 import ../wording
 import ./course { Course }
+import ./podium { Podium }
 
-live message: Text = if regatta.is_racing {
+live message: Text = if regatta.game.is_won() {
+  wording.victory(regatta.game)
+} else if announcing.is_open {
+  wording.announcing_prompt(regatta.round, announcing.steps)
+} else if regatta.is_racing {
   "They're off!"
 } else if not regatta.notice.is_empty() {
   regatta.notice
@@ -12,16 +18,33 @@ live message: Text = if regatta.is_racing {
 }
 
 pub view Stage() {
-  <section class="stage panel" aria-label="The course">
-    <Course/>
+  <section class="stage panel" aria-label="The course" tabindex="-1">
+    if regatta.game.is_won() or announcing.is_open { <Podium/> } else { <Course/> }
     <div class="bar">
       <p id="message" role="status">{@message}</p>
-      <button class="ghost" disabled={regatta.picks.is_empty()} on.click={regatta.clear_picks()}>
-        "Clear"
-      </button>
-      <button class="primary" disabled={not regatta.can_race} on.click={regatta.swim()}>
-        "Swim!"
-      </button>
+      if announcing.is_open {
+        <AnnouncingButtons/>
+      } else if not regatta.game.is_won() {
+        <HeatButtons/>
+      }
     </div>
   </section>
+}
+
+view HeatButtons() {
+  <button class="ghost" disabled={regatta.picks.is_empty()} on.click={regatta.clear_picks()}>
+    "Clear"
+  </button>
+  <button class="primary" disabled={not regatta.can_race} on.click={regatta.swim()}>"Swim!"</button>
+}
+
+view AnnouncingButtons() {
+  <button class="ghost" on.click={announcing.cancel()}>"Not yet"</button>
+  <button
+    class="primary golden"
+    disabled={not announcing.is_ready}
+    on.click={announcing.announce()}
+  >
+    "Announce!"
+  </button>
 }

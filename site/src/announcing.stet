@@ -1,0 +1,45 @@
+// The state of an announcement, from the first name to the answer.
+import ./regatta
+import ./rules/goal { refute }
+import ./rules/ranking { Ranking, Swimmer }
+
+pub data Rebuttal { named: List<Swimmer>, ranking: Ranking }
+
+// There's a step for each place to be named, and none unless an announcement is being made.
+pub var steps: List<Swimmer?> = []
+pub var rebuttal: Rebuttal? = none
+
+pub live is_open = not @steps.is_empty()
+pub live named: List<Swimmer> = @steps.filter_map(step => step)
+pub live is_ready = regatta.game.can_announce(@named)
+pub live can_begin = not @is_open and not regatta.is_racing and not regatta.game.is_won()
+
+pub fn begin() {
+  if not @can_begin { return }
+  regatta.clear_picks()
+  @steps = List.filled(regatta.round.goal.place_count(), none)
+}
+
+pub fn cancel() {
+  @steps = []
+  @rebuttal = none
+}
+
+// A swimmer takes the first free step, or the last one if they're all taken.
+pub fn toggle(swimmer: Swimmer) {
+  if not @is_open { return }
+  if @steps.find(swimmer) is some(at) {
+    @steps[at] = none
+  } else {
+    @steps[@steps.find(none) else @steps.size - 1] = swimmer
+  }
+}
+
+pub fn announce() {
+  if not @is_ready { return }
+  called = copy @named
+  answer = refute(regatta.game.evidence, regatta.round.goal, called)
+  @rebuttal = answer.map(ranking => Rebuttal { named: called, ranking })
+  @steps = []
+  regatta.record(:announcement(called))
+}
