@@ -30,9 +30,13 @@ body { background: none; color: var(--foam) }
   background: none;
 }
 
-main {
+main { display: grid; flex: 1 }
+
+.board {
   display: grid;
-  flex: 1;
+  min-width: 0;
+  margin: 0;
+  padding: 0;
   grid-template: "stage brief" auto "chart results" 1fr / minmax(0, 1fr) 300px;
   gap: 12px;
 }

@@ -1,5 +1,7 @@
+import widgets/tabs
 import ./announcing
 import ./views/chart { Chart }
+import ./views/masthead { Masthead }
 import ./views/rebuttal { RebuttalDialog }
 import ./views/scenery { Scenery }
 import ./views/sidebar { Brief, Results }
@@ -8,12 +10,14 @@ import ./views/stage { Stage }
 view Page() {
   <div class="page dark">
     <Scenery/>
-    <h1>"Heats in the Kelp"</h1>
+    <Masthead/>
     <main>
-      <Brief/>
-      <Stage/>
-      <Chart/>
-      <Results/>
+      <tabs.Panel id="rounds" class="board">
+        <Brief/>
+        <Stage/>
+        <Chart/>
+        <Results/>
+      </tabs.Panel>
     </main>
     if announcing.rebuttal is some(rebuttal) { <RebuttalDialog rebuttal={rebuttal}/> }
   </div>

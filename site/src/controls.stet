@@ -2,10 +2,23 @@
 import ./announcing
 import ./regatta
 import ./rules/ranking { Swimmer }
+import ./rules/round { Round }
 
 pub live chosen: List<Swimmer> = if announcing.is_open { announcing.named } else { regatta.picks }
 
 pub fn choose(swimmer: Swimmer) {
   if regatta.game.is_won() { return }
   if announcing.is_open { announcing.toggle(swimmer) } else { regatta.toggle(swimmer) }
+}
+
+pub fn go_to(round: Round) {
+  if round == regatta.round { return }
+  clear_stage()
+  regatta.open(round)
+}
+
+// A half-made heat or announcement means nothing once the game under it has changed.
+pub fn clear_stage() {
+  regatta.clear_course()
+  announcing.cancel()
 }

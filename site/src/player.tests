@@ -13,6 +13,10 @@ pub fn race(tab: BrowserTab, names: Str) -> List<Text> {
   results(tab).last() else panic("the heat has no result")
 }
 
+pub fn open_round(tab: BrowserTab, name: Str) { tab.click(css("[data-round={name}]")) }
+
+pub fn field(tab: BrowserTab) -> List<Text> { tab.texts(css(".token .name")) }
+
 pub fn results(tab: BrowserTab) -> List<List<Text>> {
   tab.texts(css(".results li")).map(line => line.split_text(" › ").list().map(name => Text(name)))
 }

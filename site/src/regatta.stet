@@ -34,6 +34,19 @@ live latest = Game.replay(@round, @moves)
 pub live game: Game = if @is_racing and @race is some(race) { race.before } else { @latest }
 pub live can_race = not @is_racing and @game.can_race(@picks)
 
+pub fn open(next: Round) {
+  @round = next
+  @seed = Random.below(1_000_000_000)
+  @moves = []
+}
+
+// Stops any race, and leaves the course empty.
+pub fn clear_course() {
+  swim.stop()
+  @race = none
+  clear_picks()
+}
+
 pub fn record(move: Move) { @moves.push(move) }
 
 pub fn toggle(swimmer: Swimmer) {

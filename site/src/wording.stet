@@ -35,6 +35,14 @@ table out_of(goal: Goal) -> Str {
   :middle => "out of the middle"
 }
 
+pub fn mission(round: Round) -> Text {
+  half = round.size / 2
+  match round.goal {
+    :podium => "Find the three fastest of {round.size}, in order, racing {round.lanes} at a time."
+    :middle => "Find the middle one of {round.size}, with {half} faster and {half} slower, racing {round.lanes} at a time."
+  }
+}
+
 // Tells what a heat changed.
 pub fn commentary(before: Game, after: Evidence, names: [Text]) -> Text {
   heat = after.heats.last() else return ""

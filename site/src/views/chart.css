@@ -1,11 +1,11 @@
 .chart { display: flex; flex-direction: column; min-width: 0; padding: 10px 12px }
 
-.axis { display: flex; justify-content: space-between; padding-inline: 6px; font-size: 12px; font-weight: 600 }
-.axis.unused { visibility: hidden }
-.axis :first-child { color: var(--gold) }
-.axis :first-child::before { content: "← " }
-.axis :last-child { color: var(--sky) }
-.axis :last-child::after { content: " →" }
+.legend { display: flex; justify-content: space-between; gap: 12px; padding: 0 6px 4px; color: var(--mist); font-size: 12px }
+.fast-end, .slow-end { font-weight: 600; white-space: nowrap }
+.fast-end { color: var(--coral) }
+.fast-end::before { content: "← " }
+.slow-end { color: var(--sky) }
+.slow-end::after { content: " →" }
 
 .scroller { display: grid; flex: 1; overflow: auto hidden; padding-block: 0 10px }
 
@@ -77,10 +77,8 @@
 }
 
 .count {
-  position: absolute;
-  top: -4px;
-  min-width: 16px;
-  padding-inline: 3px;
+  display: inline-block;
+  padding-inline: 4px;
   border-radius: 8px;
   color: var(--deep);
   font-size: 11px;
@@ -89,7 +87,11 @@
   text-align: center;
 }
 
-.count.faster { left: -8px; background: var(--gold) }
+.count.faster { background: var(--coral) }
+.count.slower { background: var(--sky) }
+.token .count { position: absolute; top: -7px }
+.token .count.faster { right: calc(50% + var(--disc) / 9) }
+.token .count.slower { left: calc(50% + var(--disc) / 9) }
 
 .token.out { --ring: #35606e; color: #8fb0b9 }
 .token.out .disc { background: #0a3042 }

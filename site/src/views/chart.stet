@@ -9,15 +9,13 @@ import ../rules/ranking { Swimmer, everyone }
 import ./portrait { Portrait }
 
 live evidence = regatta.game.evidence
+live is_middle = regatta.round.goal == :middle
 live roster = everyone(regatta.cast.size).sorted_by(swimmer => Int(regatta.cast[swimmer]))
 live layout = lay_out(@evidence, @roster)
 
 pub view Chart() {
   <section class="chart panel" aria-label="Who must be faster than whom">
-    <div class="axis" class.unused={@evidence.heats.is_empty()} aria-hidden="true">
-      <span>"Faster"</span>
-      <span>"Slower"</span>
-    </div>
+    <Legend/>
     <div class="scroller">
       <div class="water" style.--columns={@layout.columns} style.--rows={@layout.rows}>
         if @layout.bench_top is some(top) and top > 0.0 {
@@ -30,6 +28,25 @@ pub view Chart() {
       </div>
     </div>
   </section>
+}
+
+view Legend() {
+  live limit = if @is_middle { regatta.round.size / 2 + 1 } else { 3 }
+
+  <div class="legend">
+    <span class="fast-end">"Faster"</span>
+    <span class="key">
+      <span class="count faster">"‹{@limit}"</span>
+      if @is_middle {
+        " provably faster, or "
+        <span class="count slower">"{@limit}›"</span>
+        " provably slower, rules a swimmer out"
+      } else {
+        " provably faster rules a swimmer out"
+      }
+    </span>
+    <span class="slow-end">"Slower"</span>
+  </div>
 }
 
 view Links() {
@@ -49,6 +66,7 @@ view Token(swimmer: Swimmer) {
   live creature = regatta.cast[swimmer]
   live spot = @layout.spots[swimmer]
   live faster = @evidence.count_faster(swimmer)
+  live slower = @evidence.count_slower(swimmer)
 
   <button
     class="token plain"
@@ -63,7 +81,8 @@ view Token(swimmer: Swimmer) {
   >
     <span class="disc"><Portrait creature={@creature}/></span>
     <span class="name">{@creature.title}</span>
-    if @faster > 0 { <span class="count faster">"{@faster}"</span> }
+    if @faster > 0 { <span class="count faster">"‹{@faster}"</span> }
+    if @slower > 0 and @is_middle { <span class="count slower">"{@slower}›"</span> }
   </button>
 }
 

@@ -9,7 +9,7 @@ pub view Brief() {
 
   <section class="brief panel">
     <h2>{@round.title}</h2>
-    <p>"Find the three fastest of {@round.size}, in order. The course has {@round.lanes} lanes."</p>
+    <p>{wording.mission(@round)}</p>
     <dl>
       <div><dt>"Heats"</dt><dd id="heats">"{regatta.game.evidence.heats.size}"</dd></div>
       if regatta.game.false_calls > 0 {
@@ -24,7 +24,7 @@ pub view Brief() {
       </div>
     </dl>
     <button class="announce" disabled={not announcing.can_begin} on.click={announcing.begin()}>
-      "Name the podium"
+      "Name the {@round.goal.name}"
     </button>
   </section>
 }

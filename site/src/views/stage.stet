@@ -1,5 +1,6 @@
 // The top of the page, where heats are run and announcements are made.
 import ../announcing
+import ../controls
 import ../regatta
 import ../wording
 import ./course { Course }
@@ -26,6 +27,8 @@ pub view Stage() {
         <AnnouncingButtons/>
       } else if not regatta.game.is_won() {
         <HeatButtons/>
+      } else if regatta.round.next() is some(next) {
+        <button class="primary" on.click={controls.go_to(next)}>"Next round"</button>
       }
     </div>
   </section>

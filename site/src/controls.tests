@@ -1,0 +1,67 @@
+import test_tabs { css, open_tab, wait }
+import ./player {
+  badge, call_out, field, figure, open_round, pick, picked, race, results, ruled_out, win_the_cup,
+}
+
+with test_tabs
+
+test "each round has its own field, lanes and par" {
+  tab = open_tab("/")
+  var seen = List<(Int, Int, Text)>()
+  for name in "kelp_cup narrows needle rock_pool half_tide deep_middle".words() {
+    open_round(tab, name)
+    seen.push((field(tab).size, tab.count(css(".lane")), figure(tab, "par")))
+  }
+
+  expect seen
+    == [(24, 5, "7"), (24, 4, "10"), (24, 3, "15"), (9, 4, "4"), (15, 4, "8"), (23, 5, "10")]
+}
+
+test "a win leads on to the next round" {
+  tab = open_tab("/")
+  _ = win_the_cup(tab)
+  tab.click("Next round")
+  expect tab.texts(css(".brief h2")) == ["The Narrows"] and results(tab).is_empty()
+}
+
+test "the middle swimmer is found by ruling out both ends" {
+  tab = open_tab("/")
+  open_round(tab, "rock_pool")
+  names = field(tab)
+  groups = [0, 3, 6].map(from => race(tab, names[from..from + 3].join(" ")))
+  middles = race(tab, groups.map(group => group[1]).join(" "))
+  [fast, mid, slow] =
+    groups.sorted_by(group => middles.find(group[1]) else 0) else panic("there are three")
+
+  // The fastest middle has five behind it, and the slowest has five ahead.
+  expect badge(tab, fast[1], "slower") == "5›" and badge(tab, slow[1], "faster") == "‹5"
+  expect ruled_out(tab) == [fast[0], fast[1], slow[1], slow[2]].sorted()
+
+  call_out(tab, mid[1])
+  ranking = tab.texts(css(".ranking .name"))
+  expect ranking.size == 9
+    and ranking[4] != mid[1]
+    and tab.texts(css(".wanted .name")) == [ranking[4]]
+  tab.click("Back to the heats")
+
+  _ = race(tab, "{fast[2]} {mid[0]} {mid[2]} {slow[0]}")
+  left = names.filter(name => not ruled_out(tab).has(name))
+  _ = race(tab, left.join(" "))
+  [middle] = names.filter(name => not ruled_out(tab).has(name)) else panic("one should be left")
+  call_out(tab, middle)
+  expect tab.texts(css(".won .block")) == ["5th {middle}"]
+}
+
+test "changing rounds drops a race, its picks and a half-made announcement" {
+  tab = open_tab("/")
+  pick(tab, "Wisp Xeno")
+  tab.click("Swim!")
+  pick(tab, "Aria Bobbin Conga Delphi Eddy")
+  open_round(tab, "rock_pool")
+  expect picked(tab).is_empty() and tab.count(css(".racer")) == 0 and field(tab).size == 9
+  wait(3s)
+  expect figure(tab, "message") == "Pick up to 4 swimmers below for heat 1."
+  tab.click("Name the middle")
+  open_round(tab, "needle")
+  expect tab.count(css(".podium")) == 0 and tab.count(css(".lane")) == 3
+}

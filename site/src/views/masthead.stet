@@ -1,0 +1,23 @@
+// The title, and a tab for each round.
+import widgets/tabs
+import ../controls
+import ../regatta
+import ../rules/round { Round }
+
+pub view Masthead() {
+  <header>
+    <h1>"Heats in the Kelp"</h1>
+    <tabs.Tabs
+      id="rounds"
+      class="rounds"
+      aria-label="Rounds"
+      items={Round.all}
+      selected={regatta.round}
+      on.select={controls.go_to(value)}
+    >
+      view label(round) {
+        <span class="round" data-round={round.name}>{round.title}</span>
+      }
+    </tabs.Tabs>
+  </header>
+}
