@@ -1,4 +1,5 @@
 // The state of an announcement, from the first name to the answer.
+import ./progress
 import ./regatta
 import ./rules/goal { refute }
 import ./rules/ranking { Ranking, Swimmer }
@@ -41,5 +42,5 @@ pub fn announce() {
   answer = refute(regatta.game.evidence, regatta.round.goal, called)
   @rebuttal = answer.map(ranking => Rebuttal { named: called, ranking })
   @steps = []
-  regatta.record(:announcement(called))
+  progress.record(:announcement(called))
 }

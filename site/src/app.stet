@@ -1,3 +1,4 @@
+import widgets/dialog
 import widgets/tabs
 import ./announcing
 import ./views/chart { Chart }
@@ -19,6 +20,7 @@ view Page() {
         <Results/>
       </tabs.Panel>
     </main>
+    <dialog.ConfirmDialog/>
     if announcing.rebuttal is some(rebuttal) { <RebuttalDialog rebuttal={rebuttal}/> }
   </div>
 }

@@ -1,5 +1,7 @@
 // What the player can do that touches both the heats and the announcement.
+import widgets/dialog
 import ./announcing
+import ./progress
 import ./regatta
 import ./rules/ranking { Swimmer }
 import ./rules/round { Round }
@@ -14,7 +16,24 @@ pub fn choose(swimmer: Swimmer) {
 pub fn go_to(round: Round) {
   if round == regatta.round { return }
   clear_stage()
-  regatta.open(round)
+  progress.open(round)
+}
+
+pub action start_over() {
+  skip if running
+
+  if not progress.game.is_won() {
+    is_sure = await dialog.confirm(
+      "Start this round over?",
+      detail: "Its heats will be washed away.",
+      accept: "Wash them away",
+      decline: "Keep going",
+    )
+    if not is_sure { return }
+  }
+
+  clear_stage()
+  progress.start_over()
 }
 
 // A half-made heat or announcement means nothing once the game under it has changed.

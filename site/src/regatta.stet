@@ -1,8 +1,9 @@
-// The page's state: the game that's being played, and the heat that's being picked or swum.
+// The game as the page shows it, and the heat that's being picked or swum.
 import ./cast { Creature, draw }
+import ./progress
 import ./rules/current { decide }
 import ./rules/evidence { Heat }
-import ./rules/game { Game, Move }
+import ./rules/game { Game }
 import ./rules/ranking { Swimmer }
 import ./rules/round { Round }
 import ./wording
@@ -13,10 +14,6 @@ const race_time = 2400ms
 // `lanes` is the order that the swimmers were picked in, and `heat` the order that they finish in.
 pub data Race { lanes: List<Swimmer>, heat: Heat, before: Game }
 
-pub var round = Round.kelp_cup
-var seed = Random.below(1_000_000_000)
-var moves: List<Move> = []
-
 pub var picks: List<Swimmer> = []
 
 // A race stays on the course after it's over, until the next pick.
@@ -25,20 +22,15 @@ pub var race: Race? = none
 // What has just happened. It's shown in place of the usual prompt.
 pub var notice = ""
 
-pub live cast: List<Creature> = draw(@seed, @round.size)
+pub live round: Round = progress.round
+pub live cast: List<Creature> = draw(progress.attempt.seed, @round.size)
 pub live names: List<Text> = @cast.map(creature => creature.title)
 pub live is_racing = swim.running
-live latest = Game.replay(@round, @moves)
 
-// A result is recorded as its race starts, but the page doesn't show it until the finish.
-pub live game: Game = if @is_racing and @race is some(race) { race.before } else { @latest }
+// A result is saved as its race starts, so a reload can't dodge it, but it's not shown until the
+// finish.
+pub live game: Game = if @is_racing and @race is some(race) { race.before } else { progress.game }
 pub live can_race = not @is_racing and @game.can_race(@picks)
-
-pub fn open(next: Round) {
-  @round = next
-  @seed = Random.below(1_000_000_000)
-  @moves = []
-}
 
 // Stops any race, and leaves the course empty.
 pub fn clear_course() {
@@ -46,8 +38,6 @@ pub fn clear_course() {
   @race = none
   clear_picks()
 }
-
-pub fn record(move: Move) { @moves.push(move) }
 
 pub fn toggle(swimmer: Swimmer) {
   if @picks.has(swimmer) {
@@ -70,14 +60,14 @@ fn set_picks(take swimmers: List<Swimmer>) {
 pub action swim() {
   skip if running
 
-  before = copy @latest
+  before = copy progress.game
   if not before.can_race(@picks) { return }
   heat = decide(before.evidence, @round.goal, @picks)
   @race = Race { lanes: @picks, heat, before }
   @picks = []
-  record(:heat(heat))
+  progress.record(:heat(heat))
   if not Window.matches_media("(prefers-reduced-motion: reduce)") { await sleep(race_time) }
-  @notice = wording.commentary(before, @latest.evidence, @names)
+  @notice = wording.commentary(before, progress.game.evidence, @names)
 
   // The player may have begun to pick the next heat already.
   if not @picks.is_empty() { @race = none }

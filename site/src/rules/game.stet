@@ -1,4 +1,5 @@
 // One attempt at a round, which is built up a move at a time.
+import json { Json }
 import ./current { is_lineup }
 import ./evidence { Evidence, Heat, fits }
 import ./goal { refute }
@@ -6,6 +7,7 @@ import ./ranking { Ranking, Swimmer }
 import ./round { Round }
 
 pub type Move = heat(Heat) | announcement(List<Swimmer>) | hint
+Move is Json
 
 pub type Game {
   pub readonly round: Round,

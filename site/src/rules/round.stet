@@ -1,4 +1,5 @@
 // The rounds of the regatta.
+import json { Json }
 import ./goal { Goal }
 
 // Two dozen swimmers have no single middle one, so the middle rounds have odd fields. Par is the
@@ -11,6 +12,8 @@ pub table Round | title: Str        | goal: Goal | size: Size | lanes: Size | pa
   half_tide     | "Half Tide"       | :middle    | 15         | 4           | 8
   deep_middle   | "The Deep Middle" | :middle    | 23         | 5           | 10
 }
+
+Round is Json
 
 claim every round: Round { round.goal == :podium or round.size % 2 == 1 }
 

@@ -1,8 +1,10 @@
 // The title, and a tab for each round.
 import widgets/tabs
 import ../controls
+import ../progress
 import ../regatta
 import ../rules/round { Round }
+import ./pearls { Pearls }
 
 pub view Masthead() {
   <header>
@@ -16,7 +18,9 @@ pub view Masthead() {
       on.select={controls.go_to(value)}
     >
       view label(round) {
-        <span class="round" data-round={round.name}>{round.title}</span>
+        <span class="round" data-round={round.name}>
+          {round.title}<Pearls count={progress.logbook.best_pearls(round)}/>
+        </span>
       }
     </tabs.Tabs>
   </header>

@@ -1,5 +1,7 @@
 // What the round asks for, how it's going, and the heats so far.
 import ../announcing
+import ../controls
+import ../progress
 import ../regatta
 import ../rules/goal { contenders }
 import ../wording
@@ -33,7 +35,16 @@ pub view Results() {
   live heats = regatta.game.evidence.heats
 
   <section class="results panel">
-    <h2>"Results"</h2>
+    <header>
+      <h2>"Results"</h2>
+      <button
+        class="ghost small"
+        disabled={progress.attempt.moves.is_empty()}
+        on.click={controls.start_over()}
+      >
+        "Start over"
+      </button>
+    </header>
     if @heats.is_empty() {
       <p>
         "There's no stopwatch. All that you'll ever see is the order of each heat, and it will be written here."

@@ -4,6 +4,7 @@ import ../controls
 import ../regatta
 import ../wording
 import ./course { Course }
+import ./pearls { Pearls }
 import ./podium { Podium }
 
 live message: Text = if regatta.game.is_won() {
@@ -22,13 +23,14 @@ pub view Stage() {
   <section class="stage panel" aria-label="The course" tabindex="-1">
     if regatta.game.is_won() or announcing.is_open { <Podium/> } else { <Course/> }
     <div class="bar">
+      if regatta.game.is_won() { <Pearls count={regatta.game.pearls()}/> }
       <p id="message" role="status">{@message}</p>
       if announcing.is_open {
         <AnnouncingButtons/>
-      } else if not regatta.game.is_won() {
+      } else if regatta.game.is_won() {
+        <VictoryButtons/>
+      } else {
         <HeatButtons/>
-      } else if regatta.round.next() is some(next) {
-        <button class="primary" on.click={controls.go_to(next)}>"Next round"</button>
       }
     </div>
   </section>
@@ -50,4 +52,11 @@ view AnnouncingButtons() {
   >
     "Announce!"
   </button>
+}
+
+view VictoryButtons() {
+  <button class="ghost" on.click={controls.start_over()}>"Play again"</button>
+  if regatta.round.next() is some(next) {
+    <button class="primary" on.click={controls.go_to(next)}>"Next round"</button>
+  }
 }

@@ -1,0 +1,34 @@
+// The state that outlasts a reload: the round that's open, and the moves that were made in each.
+import storage
+import ./controls
+import ./logbook { Attempt, Logbook }
+import ./rules/game { Game, Move }
+import ./rules/round { Round }
+
+// Another tab may have played on, which leaves whatever was being picked here out of date.
+live saved =
+  storage.slot("heats-in-the-kelp", Logbook {}, on.outside_change: controls.clear_stage())
+
+pub var round: Round = @saved.value.last_round
+var first_seed = new_seed()
+
+pub live logbook: Logbook = @saved.value
+pub live attempt: Attempt = @logbook.attempts.get(@round.name) else Attempt { seed: @first_seed }
+pub live game = Game.replay(@round, @attempt.moves)
+
+fn new_seed() -> Int { Random.below(1_000_000_000) }
+
+pub fn open(next: Round) {
+  @round = next
+  @saved.change(it => it.last_round = next)
+}
+
+pub fn record(move: Move) {
+  (current, seed) = (@round, @attempt.seed)
+  @saved.change(it => it.record(current, seed, move))
+}
+
+pub fn start_over() {
+  (current, seed) = (@round, new_seed())
+  @saved.change(it => it.start_over(current, seed))
+}

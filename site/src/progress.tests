@@ -1,0 +1,99 @@
+import json
+import test_tabs { css, open_tab, wait }
+import ./player { call_out, field, figure, open_round, pick, picked, race, results, win_the_cup }
+
+with test_tabs
+
+test "a reload keeps the round, the draw, the heats and the false calls" {
+  tab = open_tab("/")
+  open_round(tab, "half_tide")
+  names = field(tab)
+  order = race(tab, names[..4].join(" "))
+  call_out(tab, names[0])
+  tab.reload()
+  expect field(tab) == names and results(tab) == [order] and figure(tab, "false-calls") == "1"
+}
+
+test "a race counts even if the page is reloaded before its finish" {
+  tab = open_tab("/")
+  pick(tab, "Aria Bobbin")
+  tab.click("Swim!")
+  tab.reload()
+  expect results(tab).map(heat => heat.sorted().join(" ")) == ["Aria Bobbin"]
+}
+
+test "each round keeps its own heats" {
+  tab = open_tab("/")
+  order = race(tab, "Aria Bobbin Conga")
+  open_round(tab, "needle")
+  expect results(tab).is_empty()
+  open_round(tab, "kelp_cup")
+  expect results(tab) == [order]
+}
+
+test "starting over asks first" {
+  tab = open_tab("/")
+  _ = race(tab, "Aria Bobbin")
+  pick(tab, "Conga")
+  tab.click("Start over")
+  tab.click("Keep going")
+  expect results(tab).size == 1 and picked(tab) == ["Conga"]
+  tab.click("Start over")
+  tab.click("Wash them away")
+  expect results(tab).is_empty() and picked(tab).is_empty() and tab.is_disabled("Start over")
+}
+
+test "pearls stay on a round's tab when it's played again" {
+  tab = open_tab("/")
+  _ = win_the_cup(tab)
+  expect tab.count(css(".bar .earned")) == 3
+  tab.click("Play again")
+  expect results(tab).is_empty() and figure(tab, "contenders") == "24"
+  expect tab.count(css("[data-round=kelp_cup] .earned")) == 3 and tab.count(css(".earned")) == 3
+}
+
+test "two tabs that race at once end up with the same heats" {
+  first = open_tab("/")
+  second = open_tab("/")
+  pick(first, "Aria Bobbin")
+  pick(second, "Conga")
+  first.click("Swim!")
+  wait(100ms)
+  expect picked(second).is_empty()
+  order = race(second, "Aria Bobbin Conga")
+  expect results(first).size == 2 and results(first) == results(second)
+  expect order.filter(name => name != "Conga") == results(first)[0]
+}
+
+test "a doctored save can't make a circle of results, or an unproved win" {
+  tab = open_tab("/")
+  moves: List<Move> = [
+    :heat([0, 1]),
+    :heat([1, 2]),
+    :heat([2, 0]),
+    :heat([3, 99]),
+    :announcement([0, 1, 2]),
+  ]
+  var doctored = Logbook {}
+  doctored.attempts["kelp_cup"] = Attempt { seed: -5, moves }
+  tab.store(:local, "heats-in-the-kelp", json.encode(doctored))
+  tab.reload()
+  expect results(tab).size == 2
+    and figure(tab, "false-calls") == "1"
+    and tab.count(css(".won")) == 0
+}
+
+test "a save that can't be read gives a fresh start" {
+  tab = open_tab("/")
+  tab.store(:local, "heats-in-the-kelp", "seaweed")
+  tab.reload()
+  expect race(tab, "Aria Bobbin").size == 2
+}
+
+test "the game goes on when nothing can be saved" {
+  tab = open_tab("/")
+  tab.set_storage_full(true)
+  _ = race(tab, "Aria Bobbin")
+  _ = race(tab, "Conga Delphi")
+  expect results(tab).size == 2
+}

@@ -1,0 +1,8 @@
+// Three places for pearls, of which `count` are filled.
+pub view Pearls(count: Int) {
+  <span class="pearls" role="img" aria-label="{count} of 3 pearls">
+    for at in 0..3 {
+      <span class="pearl" class.earned={at < count}></span>
+    }
+  </span>
+}
