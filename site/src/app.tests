@@ -83,3 +83,20 @@ test "a swimmer who doesn't fit on the course is turned away with a reason" {
   pick(tab, "Aria Bobbin Conga Delphi Eddy Fizz")
   expect figure(tab, "message") == "There's no room for Fizz. Take someone out first."
 }
+
+test "pointing at a swimmer lights up its chains, and says why it's out" {
+  tab = open_tab("/")
+  order = race(tab, "Aria Bobbin Conga Delphi Eddy")
+  _ = race(tab, "Fizz Gala")
+  tab.hover(css(".token[data-name={order[3]}]"))
+  ahead = order[..3].sorted()
+  expect tab.texts(css(".token.ahead .name")) == ahead
+    and tab.texts(css(".token.behind .name")) == [order[4]]
+  expect tab.count(css(".links .ahead")) == 3 and tab.count(css(".links .behind")) == 1
+  expect figure(tab, "dossier")
+    == "{order[3]} is off the podium: {ahead[0]}, {ahead[1]} and {ahead[2]} must be faster."
+  tab.hover(css(".token[data-name={order[1]}]"))
+  expect figure(tab, "dossier") == "{order[1]} could be anywhere from 2nd to 21st."
+  tab.hover(css("h1"))
+  expect tab.count(css(".ahead, .behind")) == 0
+}

@@ -1,7 +1,7 @@
 // The sentences that the page works out from the evidence. `names` has a name for each swimmer.
 import ./rules/evidence { Evidence }
 import ./rules/game { Game }
-import ./rules/goal { Goal, contenders }
+import ./rules/goal { Goal, contenders, is_ruled_out, span_of }
 import ./rules/ranking { Ranking, Swimmer, everyone }
 import ./rules/round { Round }
 
@@ -120,4 +120,26 @@ pub fn victory(game: Game) -> Text {
   }
 
   "Proved in {heats}{calls}. That's {against_par}{if game.is_coached { ", with coaching" } else { "" }}."
+}
+
+// Says where a swimmer could finish, and why it's ruled out if it is.
+pub fn dossier(game: Game, swimmer: Swimmer, names: [Text]) -> Text {
+  evidence = game.evidence
+  goal = game.round.goal
+  name = names[swimmer]
+  span = span_of(evidence, swimmer)
+  if not evidence.has_raced(swimmer) { return "{name} hasn't raced, and could finish anywhere." }
+  if not is_ruled_out(evidence, goal, swimmer) {
+    if span.best == span.worst { return "{name} must be {ordinal(span.best)}." }
+    return "{name} could be anywhere from {ordinal(span.best)} to {ordinal(span.worst)}."
+  }
+
+  is_too_slow = span.best > goal.first_place(evidence.size)
+  reasons = everyone(evidence.size).filter(other => if is_too_slow {
+    evidence.beats(other, swimmer)
+  } else {
+    evidence.beats(swimmer, other)
+  })
+
+  "{name} is {out_of(goal)}: {roll_call(reasons, names)} must be {if is_too_slow { "faster" } else { "slower" }}."
 }

@@ -36,3 +36,13 @@ test "a victory counts false calls against par" {
   expect victory(Game.replay(:rock_pool, heats + slips))
     == "Proved in 3 heats and 2 false calls. That's 1 over par, with coaching."
 }
+
+test "a dossier gives a swimmer's span, or those who rule it out" {
+  game = Game.replay(:rock_pool, [:heat([0, 1, 2, 3]), :heat([3, 4, 5, 6])])
+  expect dossier(game, 8, names) == "Ivy hasn't raced, and could finish anywhere."
+  expect dossier(game, 2, names) == "Cy could be anywhere from 3rd to 5th."
+  expect dossier(game, 5, names)
+    == "Flo is out of the middle: Al, Bo, Cy, Di and Ed must be faster."
+  expect dossier(game, 1, names)
+    == "Bo is out of the middle: Cy, Di, Ed, Flo and Gus must be slower."
+}

@@ -7,6 +7,8 @@
 .slow-end { color: var(--sky) }
 .slow-end::after { content: " →" }
 
+#dossier { margin: 4px 0 0; color: var(--mist); font-size: 13px; text-align: center }
+
 .scroller { display: grid; flex: 1; overflow: auto hidden; padding-block: 0 10px }
 
 .water {
@@ -27,6 +29,9 @@
 /* The lines wait for the swimmers to reach their new spots. */
 .links { position: absolute; inset: 0; width: 100%; height: 100%; animation: appear 0.4s 0.55s backwards }
 .links path { fill: none; stroke: #8fd3d688; stroke-width: 2; vector-effect: non-scaling-stroke }
+
+.links .ahead { stroke: var(--coral); stroke-width: 3 }
+.links .behind { stroke: var(--sky); stroke-width: 3 }
 
 @keyframes appear {
   from { opacity: 0 }
@@ -97,6 +102,9 @@
 .token.out .disc { background: #0a3042 }
 .token.out :global(.portrait) { filter: grayscale(0.85); opacity: 0.45 }
 .token.out .count { background: #27505f; color: #c3dbe1 }
+
+.token.ahead .disc { box-shadow: 0 0 0 3px var(--coral) }
+.token.behind .disc { box-shadow: 0 0 0 3px var(--sky) }
 
 .token:hover { --fins: running }
 .token:hover .disc { scale: 1.08 }

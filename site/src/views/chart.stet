@@ -6,12 +6,22 @@ import ../diagram/layout { Layout, Spot, lay_out }
 import ../regatta
 import ../rules/goal { is_ruled_out }
 import ../rules/ranking { Swimmer, everyone }
+import ../wording
 import ./portrait { Portrait }
+import ./spotlight
 
 live evidence = regatta.game.evidence
 live is_middle = regatta.round.goal == :middle
 live roster = everyone(regatta.cast.size).sorted_by(swimmer => Int(regatta.cast[swimmer]))
 live layout = lay_out(@evidence, @roster)
+
+live caption: Text = if spotlight.swimmer is some(swimmer) {
+  wording.dossier(regatta.game, swimmer, regatta.names)
+} else if @evidence.heats.is_empty() {
+  "These are the swimmers. As they race, they'll line up to show who must be faster than whom."
+} else {
+  "Point at a swimmer to see who must be faster, and who must be slower."
+}
 
 pub view Chart() {
   <section class="chart panel" aria-label="Who must be faster than whom">
@@ -27,6 +37,7 @@ pub view Chart() {
         }
       </div>
     </div>
+    <p id="dossier">{@caption}</p>
   </section>
 }
 
@@ -55,6 +66,8 @@ view Links() {
       for link in @layout.links key (link.faster, link.slower) {
         <path
           d={curve(@layout, link.route)}
+          class.ahead={spotlight.swimmer == link.slower or spotlight.is_faster(link.slower)}
+          class.behind={spotlight.swimmer == link.faster or spotlight.is_slower(link.faster)}
           data-link="{regatta.names[link.faster]} > {regatta.names[link.slower]}"
         />
       }
@@ -72,12 +85,19 @@ view Token(swimmer: Swimmer) {
     class="token plain"
     class.out={is_ruled_out(@evidence, regatta.round.goal, swimmer)}
     class.named={announcing.named.has(swimmer) or regatta.game.winners.has(swimmer)}
+    class.ahead={spotlight.is_faster(swimmer)}
+    class.behind={spotlight.is_slower(swimmer)}
     data-name={@creature.title}
     aria-label={@creature.title}
+    aria-description={wording.dossier(regatta.game, swimmer, regatta.names)}
     aria-pressed={controls.chosen.has(swimmer)}
     style.--along="{@spot.along * 100.0}%"
     style.--across="{percent_across(@layout, @spot.across)}%"
     on.click={controls.choose(swimmer)}
+    on.pointerenter={spotlight.shine_on(@creature)}
+    on.pointerleave={spotlight.leave(@creature)}
+    on.focus={spotlight.shine_on(@creature)}
+    on.blur={spotlight.leave(@creature)}
   >
     <span class="disc"><Portrait creature={@creature}/></span>
     <span class="name">{@creature.title}</span>
