@@ -13,6 +13,16 @@ pub fn race(tab: BrowserTab, names: Str) -> List<Text> {
   results(tab).last() else panic("the heat has no result")
 }
 
+// Runs the heats that the coach picks, until it has none left.
+pub fn follow_the_coach(tab: BrowserTab) {
+  tab.click("Coach")
+  tab.click("Yes, coach me")
+  while not picked(tab).is_empty() {
+    _ = race(tab, "")
+    tab.click("Coach")
+  }
+}
+
 pub fn open_round(tab: BrowserTab, name: Str) { tab.click(css("[data-round={name}]")) }
 
 pub fn field(tab: BrowserTab) -> List<Text> { tab.texts(css(".token .name")) }

@@ -51,6 +51,11 @@ pub fn toggle(swimmer: Swimmer) {
 
 pub fn clear_picks() { set_picks([]) }
 
+pub fn propose(lineup: [Swimmer], reason: Str) {
+  set_picks(lineup)
+  @notice = reason
+}
+
 fn set_picks(take swimmers: List<Swimmer>) {
   @picks = swimmers
   @notice = ""

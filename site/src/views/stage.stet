@@ -1,5 +1,6 @@
 // The top of the page, where heats are run and announcements are made.
 import ../announcing
+import ../coaching
 import ../controls
 import ../regatta
 import ../wording
@@ -37,6 +38,7 @@ pub view Stage() {
 }
 
 view HeatButtons() {
+  <button class="ghost" disabled={regatta.is_racing} on.click={coaching.ask()}>"Coach"</button>
   <button class="ghost" disabled={regatta.picks.is_empty()} on.click={regatta.clear_picks()}>
     "Clear"
   </button>

@@ -1,0 +1,29 @@
+// Asking the coach, who fills the lanes with a good heat.
+import widgets/dialog
+import ./progress
+import ./regatta
+import ./rules/coach { suggest }
+
+pub action ask() {
+  skip if running
+
+  if not progress.game.is_coached {
+    is_sure = await dialog.confirm(
+      "Ask the coach?",
+      detail: "The coach will pick a heat whenever you ask, but this attempt will earn two pearls at most.",
+      accept: "Yes, coach me",
+      decline: "No, thanks",
+    )
+    if not is_sure { return }
+    progress.record(:hint)
+  }
+
+  if suggest(progress.game.evidence, progress.round) is some(lineup) {
+    regatta.propose(lineup, "The coach would race these.")
+  } else {
+    regatta.propose(
+      [],
+      "The coach says that you have enough to name the {progress.round.goal.name}.",
+    )
+  }
+}
