@@ -44,7 +44,7 @@ main { display: grid; flex: 1 }
 .stage { grid-area: stage }
 .brief { grid-area: brief }
 .chart { grid-area: chart }
-.results { grid-area: results }
+.results { grid-area: results; contain: size }
 
 .panel { border: 1px solid var(--rim); border-radius: 16px; background: #052638c4 }
 

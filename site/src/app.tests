@@ -23,7 +23,7 @@ test "a heat of five draws a chain, and rules out the last two" {
   tab = open_tab("/")
   order = race(tab, "Aria Fizz Juno Quill Xeno")
   expect order.sorted() == ["Aria", "Fizz", "Juno", "Quill", "Xeno"]
-  expect order.map(name => badge(tab, name, "faster")) == ["", "‹1", "‹2", "‹3", "‹4"]
+  expect order.map(name => badge(tab, name, "faster")) == ["", "1", "2", "3", "4"]
   expect tab.count(css(".links path")) == 4
   for at in 1..5 { expect has_link(tab, order[at - 1], order[at]) }
   expect ruled_out(tab) == order[3..].sorted()
@@ -37,7 +37,7 @@ test "a swimmer is ruled out by rivals that it never met" {
   expect ruled_out(tab).is_empty()
   final = race(tab, "{first[0]} {second[0]}")
   beaten = if final[0] == first[0] { second } else { first }
-  expect ruled_out(tab) == [beaten[2]] and badge(tab, beaten[2], "faster") == "‹3"
+  expect ruled_out(tab) == [beaten[2]] and badge(tab, beaten[2], "faster") == "3"
 }
 
 test "each line runs from the faster swimmer's button to the slower one's" {

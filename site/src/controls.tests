@@ -34,7 +34,7 @@ test "the middle swimmer is found by ruling out both ends" {
     groups.sorted_by(group => middles.find(group[1]) else 0) else panic("there are three")
 
   // The fastest middle has five behind it, and the slowest has five ahead.
-  expect badge(tab, fast[1], "slower") == "5›" and badge(tab, slow[1], "faster") == "‹5"
+  expect badge(tab, fast[1], "slower") == "5" and badge(tab, slow[1], "faster") == "5"
   expect ruled_out(tab) == [fast[0], fast[1], slow[1], slow[2]].sorted()
 
   call_out(tab, mid[1])

@@ -14,7 +14,7 @@
 .water {
   container-type: size;
   position: relative;
-  min-width: calc(var(--columns) * 56px);
+  min-width: calc(var(--columns) * 44px);
   min-height: calc(var(--rows) * 58px);
 }
 
@@ -39,7 +39,7 @@
 
 /* The swimmers are as large as the rows and columns leave room for. */
 .token {
-  --disc: clamp(36px, min(62cqh / var(--rows), 60cqw / var(--columns)), 72px);
+  --disc: clamp(28px, min(62cqh / var(--rows), 62cqw / var(--columns)), 72px);
   --portrait: calc(var(--disc) * 1.2);
   --ring: #5fa9b5;
   position: absolute;
@@ -74,7 +74,7 @@
   translate: -50%;
   padding-inline: 4px;
   border-radius: 7px;
-  font-size: clamp(12px, var(--disc) / 4.5, 14px);
+  font-size: clamp(11px, var(--disc) / 3.4, 14px);
   font-weight: 600;
   line-height: 1.2;
   white-space: nowrap;
@@ -83,7 +83,8 @@
 
 .count {
   display: inline-block;
-  padding-inline: 4px;
+  min-width: 16px;
+  padding-inline: 3px;
   border-radius: 8px;
   color: var(--deep);
   font-size: 11px;
@@ -94,9 +95,9 @@
 
 .count.faster { background: var(--coral) }
 .count.slower { background: var(--sky) }
-.token .count { position: absolute; top: -7px }
-.token .count.faster { right: calc(50% + var(--disc) / 9) }
-.token .count.slower { left: calc(50% + var(--disc) / 9) }
+.token .count { position: absolute; top: -5px }
+.token .count.faster { right: calc(50% + var(--disc) / 7) }
+.token .count.slower { left: calc(50% + var(--disc) / 7) }
 
 .token.out { --ring: #35606e; color: #8fb0b9 }
 .token.out .disc { background: #0a3042 }

@@ -2,7 +2,8 @@
 // buttons that lie over them.
 import ../announcing
 import ../controls
-import ../diagram/layout { Layout, Spot, lay_out }
+import ../diagram/curve { curve }
+import ../diagram/layout { Layout, lay_out }
 import ../regatta
 import ../rules/goal { is_ruled_out }
 import ../rules/ranking { Swimmer, everyone }
@@ -47,10 +48,10 @@ view Legend() {
   <div class="legend">
     <span class="fast-end">"Faster"</span>
     <span class="key">
-      <span class="count faster">"‹{@limit}"</span>
+      <span class="count faster">"{@limit}"</span>
       if @is_middle {
         " provably faster, or "
-        <span class="count slower">"{@limit}›"</span>
+        <span class="count slower">"{@limit}"</span>
         " provably slower, rules a swimmer out"
       } else {
         " provably faster rules a swimmer out"
@@ -65,7 +66,9 @@ view Links() {
     <g>
       for link in @layout.links key (link.faster, link.slower) {
         <path
-          d={curve(@layout, link.route)}
+          d={curve(
+            link.route.map(spot => (spot.along * 100.0, percent_across(@layout, spot.across)))
+          )}
           class.ahead={spotlight.swimmer == link.slower or spotlight.is_faster(link.slower)}
           class.behind={spotlight.swimmer == link.faster or spotlight.is_slower(link.faster)}
           data-link="{regatta.names[link.faster]} > {regatta.names[link.slower]}"
@@ -80,10 +83,15 @@ view Token(swimmer: Swimmer) {
   live spot = @layout.spots[swimmer]
   live faster = @evidence.count_faster(swimmer)
   live slower = @evidence.count_slower(swimmer)
+  live is_out = is_ruled_out(@evidence, regatta.round.goal, swimmer)
+
+  // A swimmer who is out keeps only the count that ruled it out.
+  live is_too_fast = @is_middle and @is_out and @slower > @faster
+  live shows_slower = @is_too_fast or (@is_middle and not @is_out and @slower > 0)
 
   <button
     class="token plain"
-    class.out={is_ruled_out(@evidence, regatta.round.goal, swimmer)}
+    class.out={@is_out}
     class.named={announcing.named.has(swimmer) or regatta.game.winners.has(swimmer)}
     class.ahead={spotlight.is_faster(swimmer)}
     class.behind={spotlight.is_slower(swimmer)}
@@ -101,23 +109,9 @@ view Token(swimmer: Swimmer) {
   >
     <span class="disc"><Portrait creature={@creature}/></span>
     <span class="name">{@creature.title}</span>
-    if @faster > 0 { <span class="count faster">"‹{@faster}"</span> }
-    if @slower > 0 and @is_middle { <span class="count slower">"{@slower}›"</span> }
+    if @faster > 0 and not @is_too_fast { <span class="count faster">"{@faster}"</span> }
+    if @shows_slower { <span class="count slower">"{@slower}"</span> }
   </button>
 }
 
 fn percent_across(layout: Layout, across: F64) -> F64 { across / layout.rows * 100.0 }
-
-// A path that leaves each of its spots level, and arrives at the next one level too.
-fn curve(layout: Layout, route: [Spot]) -> Text {
-  points = route.map(spot => (spot.along * 100.0, percent_across(layout, spot.across)))
-  var path = "M {points[0].0} {points[0].1}"
-  for step in 1..points.size {
-    (from_x, from_y) = points[step - 1]
-    (x, y) = points[step]
-    halfway = (from_x + x) / 2.0
-    path.add(" C {halfway} {from_y} {halfway} {y} {x} {y}")
-  }
-
-  path
-}

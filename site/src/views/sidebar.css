@@ -9,9 +9,10 @@ dl div { display: flex; flex-direction: column-reverse; align-items: center }
 dt { color: var(--mist); font-size: 12px }
 dd { margin: 0; font-size: 28px; font-weight: 700; line-height: 1.15; font-variant-numeric: tabular-nums }
 
+.results { display: flex; flex-direction: column }
 .results header { display: flex; align-items: center; justify-content: space-between; margin: -4px -6px 4px 0 }
 .results h2 { margin: 0; font-size: 18px }
-ol { margin: 0; padding-left: 22px; font-size: 13px }
+ol { margin: 0; padding-left: 24px; overflow-y: auto; font-size: 13px }
 li { margin: 0; padding-block: 4px; border-bottom: 1px solid var(--rim) }
 li:last-child { border: 0; color: var(--mint) }
 li::marker { color: var(--mist); font-size: 11px }

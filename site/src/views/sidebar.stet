@@ -50,7 +50,7 @@ pub view Results() {
         "There's no stopwatch. All that you'll ever see is the order of each heat, and it will be written here."
       </p>
     }
-    <ol>
+    <ol follow={@heats.size}>
       for number, heat in @heats key number {
         <li>{wording.finish(heat, regatta.names)}</li>
       }
