@@ -1,6 +1,7 @@
 import widgets/dialog
 import widgets/tabs
 import ./announcing
+import ./keys
 import ./views/chart { Chart }
 import ./views/masthead { Masthead }
 import ./views/rebuttal { RebuttalDialog }
@@ -9,7 +10,7 @@ import ./views/sidebar { Brief, Results }
 import ./views/stage { Stage }
 
 view Page() {
-  <div class="page dark">
+  <div class="page dark" on.keydown={keys.press(event)}>
     <Scenery/>
     <Masthead/>
     <main>

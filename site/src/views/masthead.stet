@@ -4,9 +4,12 @@ import ../controls
 import ../progress
 import ../regatta
 import ../rules/round { Round }
+import ./help { Help }
 import ./pearls { Pearls }
 
 pub view Masthead() {
+  var shows_help = false
+
   <header>
     <h1>"Heats in the Kelp"</h1>
     <tabs.Tabs
@@ -23,5 +26,7 @@ pub view Masthead() {
         </span>
       }
     </tabs.Tabs>
+    <button class="ghost" on.click={@shows_help = true}>"How to play"</button>
   </header>
+  if @shows_help { <Help on.close={@shows_help = false}/> }
 }

@@ -12,7 +12,11 @@ dd { margin: 0; font-size: 28px; font-weight: 700; line-height: 1.15; font-varia
 .results { display: flex; flex-direction: column }
 .results header { display: flex; align-items: center; justify-content: space-between; margin: -4px -6px 4px 0 }
 .results h2 { margin: 0; font-size: 18px }
-ol { margin: 0; padding-left: 24px; overflow-y: auto; font-size: 13px }
+.results p { margin-block: 4px 8px }
+
+/* A reversed column stays scrolled to its end, where the latest heat is. */
+.scroller { display: flex; flex-direction: column-reverse; overflow-y: auto }
+ol { margin: 0; padding-left: 24px; font-size: 13px }
 li { margin: 0; padding-block: 4px; border-bottom: 1px solid var(--rim) }
 li:last-child { border: 0; color: var(--mint) }
 li::marker { color: var(--mist); font-size: 11px }

@@ -46,14 +46,18 @@ pub view Results() {
       </button>
     </header>
     if @heats.is_empty() {
+      <p>"There's no stopwatch. The finishing order of each heat is all that you'll ever get."</p>
       <p>
-        "There's no stopwatch. All that you'll ever see is the order of each heat, and it will be written here."
+        "And the Current is against you. It picks whichever result helps you least, so long as it fits all the earlier ones."
       </p>
+      <p>"Guessing won't work. Announce your answer when you can prove it."</p>
     }
-    <ol follow={@heats.size}>
-      for number, heat in @heats key number {
-        <li>{wording.finish(heat, regatta.names)}</li>
-      }
-    </ol>
+    <div class="scroller">
+      <ol>
+        for number, heat in @heats key number {
+          <li>{wording.finish(heat, regatta.names)}</li>
+        }
+      </ol>
+    </div>
   </section>
 }

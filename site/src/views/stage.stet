@@ -2,6 +2,7 @@
 import ../announcing
 import ../coaching
 import ../controls
+import ../keys
 import ../regatta
 import ../wording
 import ./course { Course }
@@ -21,7 +22,13 @@ live message: Text = if regatta.game.is_won() {
 }
 
 pub view Stage() {
-  <section class="stage panel" aria-label="The course" tabindex="-1">
+  <section
+    id="stage"
+    class="stage panel"
+    aria-label="The course"
+    tabindex="-1"
+    on.keydown.enter={keys.confirm(event)}
+  >
     if regatta.game.is_won() or announcing.is_open { <Podium/> } else { <Course/> }
     <div class="bar">
       if regatta.game.is_won() { <Pearls count={regatta.game.pearls()}/> }

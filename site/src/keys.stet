@@ -1,0 +1,37 @@
+// Playing from the keyboard. A swimmer is picked by its initial.
+import widgets/shortcuts
+import ./announcing
+import ./controls
+import ./regatta
+import ./rules/ranking { Swimmer, everyone }
+
+type Shortcut = choose(Swimmer) | back_out
+
+var listener = shortcuts.Listener()
+
+live commands = everyone(regatta.names.size).map(swimmer => shortcuts.Command {
+  id: Shortcut.choose(swimmer),
+  label: regatta.names[swimmer],
+  keys: regatta.names[swimmer].first_bytes(1).lower_ascii(),
+}) + [shortcuts.Command { id: Shortcut.back_out, label: "Clear", keys: "escape" }]
+
+pub fn press(event: KeyEvent) {
+  shortcut = @listener.press(event, @commands) else return
+  if event.repeat { return }
+  match shortcut {
+    :choose(swimmer) => {
+      controls.choose(swimmer)
+
+      // Enter starts the heat from there, where it would otherwise press the last button again.
+      Window.focus("stage")
+    }
+    :back_out => if announcing.is_open { announcing.cancel() } else { regatta.clear_picks() }
+  }
+}
+
+// This hears Enter on the stage, but leaves it to any button there that has the focus.
+pub fn confirm(event: KeyEvent) {
+  if not event.target_is_self { return }
+  event.prevent_default()
+  if announcing.is_open { announcing.announce() } else { regatta.swim() }
+}
