@@ -51,7 +51,9 @@ main { display: grid; flex: 1 }
 h1, h2 { margin: 0; font-family: var(--font-heading) }
 
 dialog { border: 1px solid var(--rim); background: #083247; color: var(--foam) }
-dialog h2 { font-size: 28px }
+dialog h2 { font-size: 28px; outline: none }
+dialog p { color: var(--mist) }
+.confirm-buttons button:not(.primary) { background: #ffffff1f }
 
 .primary:disabled { background: #ffffff1f; color: var(--foam) }
 .primary:not(:disabled) { border-color: transparent; background: var(--mint); color: var(--deep) }

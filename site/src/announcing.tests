@@ -66,3 +66,19 @@ test "nothing can be announced during a race" {
   wait(3s)
   expect not tab.is_disabled("Name the podium")
 }
+
+test "a double click on Announce doesn't dismiss the answer" {
+  tab = open_tab("/")
+  tab.click("Name the podium")
+  pick(tab, "Aria Bobbin Conga")
+  tab.double_click("Announce!")
+  expect tab.count(css(".ranking li")) == 24 and figure(tab, "false-calls") == "1"
+}
+
+test "the buttons that take Announce's place ignore a second click" {
+  tab = open_tab("/")
+  _ = win_the_cup(tab)
+  expect tab.is_disabled("Next round") and tab.is_disabled("Play again")
+  wait(1s)
+  expect not tab.is_disabled("Next round") and not tab.is_disabled("Play again")
+}

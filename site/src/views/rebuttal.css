@@ -1,6 +1,6 @@
 .rebuttal { width: min(820px, 100vw - 16px); max-width: none }
 h2 { color: var(--coral) }
-#objection { margin: 0; font-size: 16px }
+#objection { margin: 4px 0 0; color: var(--foam); font-size: 16px }
 
 .ranking {
   display: grid;
@@ -49,8 +49,9 @@ li {
 .wrong .called { background: var(--coral) }
 
 .checks { display: flex; flex-wrap: wrap; align-items: center; gap: 6px; color: var(--mist) }
+.checks button { background: #ffffff1f }
 .checks [aria-pressed="true"] { background: var(--mint); color: var(--deep) }
-#checked { flex-basis: 100%; min-height: 1.5em; color: var(--mint) }
+#checked { min-height: 1.5em; margin-left: 6px; color: var(--mint) }
 
 footer { display: flex; align-items: center; justify-content: space-between; gap: 12px; color: var(--mist) }
 

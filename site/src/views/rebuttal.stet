@@ -11,8 +11,8 @@ pub view RebuttalDialog(rebuttal: Rebuttal) {
   live spotlit: List<Int> = if @checked is some(number) { @heats.get(number) else [] } else { [] }
   live first = regatta.round.goal.first_place(regatta.round.size)
 
-  <dialog.Dialog class="rebuttal" aria-label="Not so fast" on.close={announcing.cancel()}>
-    <h2>"Not so fast!"</h2>
+  <dialog.AlertDialog class="rebuttal" aria-label="Not so fast" on.close={announcing.cancel()}>
+    <h2 tabindex="-1" autofocus>"Not so fast!"</h2>
     <p id="objection">
       {wording.objection(regatta.game, rebuttal.named, rebuttal.ranking, regatta.names)}
     </p>
@@ -50,7 +50,7 @@ pub view RebuttalDialog(rebuttal: Rebuttal) {
     }
     <footer>
       <span>"A false call costs as much as a heat."</span>
-      <button class="primary" autofocus on.click={announcing.cancel()}>"Back to the heats"</button>
+      <button class="primary" on.click={announcing.cancel()}>"Back to the heats"</button>
     </footer>
-  </dialog.Dialog>
+  </dialog.AlertDialog>
 }
