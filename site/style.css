@@ -52,11 +52,19 @@ h1, h2 { margin: 0; font-family: var(--font-heading) }
 
 dialog { border: 1px solid var(--rim); background: #083247; color: var(--foam) }
 dialog h2 { font-size: 28px; outline: none }
-dialog p { color: var(--mist) }
+dialog p { margin-top: 8px; color: var(--mist) }
+dialog kbd { border-color: var(--rim); color: var(--foam) }
 .confirm-buttons button:not(.primary) { background: #ffffff1f }
 
+.ghost:hover:not(:disabled) { background: #ffffff1f }
 .primary:disabled { background: #ffffff1f; color: var(--foam) }
 .primary:not(:disabled) { border-color: transparent; background: var(--mint); color: var(--deep) }
+
+@media (width < 940px) {
+  .page { gap: 4px; padding: 6px 8px 16px }
+  .board { grid-template: "brief" auto "stage" auto "chart" 1fr "results" auto / minmax(0, 1fr); gap: 8px }
+  .results { contain: none }
+}
 
 @media (prefers-reduced-motion: reduce) {
   *, ::before, ::after { animation: none !important; transition: none !important }

@@ -100,3 +100,22 @@ test "pointing at a swimmer lights up its chains, and says why it's out" {
   tab.hover(css("h1"))
   expect tab.count(css(".ahead, .behind")) == 0
 }
+
+test "on a phone the page fits, and the fastest is at the top" {
+  tab = open_tab("/")
+  tab.resize(390, 800)
+  order = race(tab, "Aria Bobbin Conga")
+  wait(1s)
+  [first, second, third] =
+    order.map(name => tab.bounding_box(css(".token[data-name={name}]"))) else panic("three raced")
+  expect first.y < second.y < third.y
+  line = tab.bounding_box(css(".links path[data-link^={order[0]}]"))
+  expect (line.y - (first.y + first.height / 2.0)).abs() < 3.0
+    and (line.x - (first.x + first.width / 2.0)).abs() < 3.0
+  expect not tab.overflows_horizontally(css("html"))
+}
+
+test "no run of clicks, keys and reloads breaks the page" {
+  set_time_limit(120s)
+  open_tab("/").run_random_steps(200)
+}

@@ -39,7 +39,7 @@
 
 /* The swimmers are as large as the rows and columns leave room for. */
 .token {
-  --disc: clamp(28px, min(62cqh / var(--rows), 62cqw / var(--columns)), 72px);
+  --disc: clamp(28px, min(max(62cqh / var(--rows), 37px), 62cqw / var(--columns)), 72px);
   --portrait: calc(var(--disc) * 1.2);
   --ring: #5fa9b5;
   position: absolute;
@@ -114,3 +114,22 @@
 .token[aria-pressed="true"] .name { background: var(--mint); color: var(--deep); text-shadow: none }
 .token.named .disc { background: #6d6a3a; box-shadow: 0 0 0 3px var(--gold), 0 0 16px var(--gold) }
 .token.named .name { background: var(--gold); color: var(--deep); text-shadow: none }
+
+/* On a phone the diagram is turned on its side, with the fastest at the top. */
+@media (width < 640px) {
+  .chart { padding-inline: 4px }
+  .legend { justify-content: center; text-align: center }
+  .fast-end::before { content: "↑ " }
+  .slow-end { display: none }
+  .scroller { flex: none; padding-top: 4px }
+  #dossier { position: sticky; bottom: 0; min-height: 3em; border-radius: 10px; background: var(--deep) }
+  .water { min-width: calc(var(--rows) * 44px); min-height: 0; height: calc(var(--columns) * 66px) }
+  .links g { transform: matrix(0, 1, 1, 0, 0, 0) }
+  .bench { inset: 0 0 -10px var(--across) }
+
+  .token {
+    --disc: clamp(30px, min(62cqh / var(--columns), 68cqw / var(--rows)), 72px);
+    left: var(--across);
+    top: var(--along);
+  }
+}

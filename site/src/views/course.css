@@ -73,3 +73,8 @@
 @keyframes appear {
   from { opacity: 0 }
 }
+
+@media (width < 640px) {
+  .course { --portrait: 40px; --line: 24px }
+  .name, .placing { font-size: 12px }
+}

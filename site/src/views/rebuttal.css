@@ -53,7 +53,7 @@ li {
 .checks [aria-pressed="true"] { background: var(--mint); color: var(--deep) }
 #checked { min-height: 1.5em; margin-left: 6px; color: var(--mint) }
 
-footer { display: flex; align-items: center; justify-content: space-between; gap: 12px; color: var(--mist) }
+footer { position: sticky; bottom: -24px; padding-block: 10px 16px; margin-block: 6px -16px; background: inherit; display: flex; align-items: center; justify-content: space-between; gap: 12px; color: var(--mist) }
 
 @keyframes line-up {
   from { translate: 24px; opacity: 0 }

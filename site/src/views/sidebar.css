@@ -24,3 +24,12 @@ li::marker { color: var(--mist); font-size: 11px }
 .penalty dd { color: var(--coral) }
 .announce { border: 1px solid var(--gold); background: #ffd1661a; color: var(--gold); font-weight: 700 }
 .announce:hover:not(:disabled) { background: #ffd16633 }
+
+@media (width < 940px) {
+  .brief { display: grid; grid-template-columns: 1fr auto; align-items: center; gap: 4px 12px; padding: 10px 14px }
+  .brief h2 { position: absolute; clip-path: inset(50%) }
+  .brief p { grid-column: span 2; color: var(--foam) }
+  dl { justify-content: start; gap: 14px }
+  dd { font-size: 20px }
+  dt { font-size: 11px; white-space: nowrap }
+}

@@ -5,3 +5,15 @@
 #message { flex: 1; margin: 0; font-size: 15px; line-height: 1.3 }
 .bar .golden:not(:disabled) { background: var(--gold) }
 .stage:focus-visible { outline: none }
+
+@media (width < 640px) {
+  .stage { --course-height: 128px }
+  .bar { --pearl: 14px; flex-wrap: wrap; justify-content: end; gap: 2px 6px; padding: 6px 10px }
+  .bar button { min-height: 38px }
+  #message { display: flex; flex: 1 0 calc(100% - 58px); align-items: center; min-height: 2.6em; font-size: 13px }
+}
+
+/* The course stays in sight while the diagram scrolls under it. */
+@media (width < 940px) and (height >= 600px) {
+  .stage { position: sticky; top: 0; z-index: 2; background: var(--deep) }
+}
