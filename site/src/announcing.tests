@@ -75,10 +75,13 @@ test "a double click on Announce doesn't dismiss the answer" {
   expect tab.count(css(".ranking li")) == 24 and figure(tab, "false-calls") == "1"
 }
 
-test "the buttons that take Announce's place ignore a second click" {
+test "a double click on Announce doesn't skip past a win" {
+  set_time_limit(120s)
   tab = open_tab("/")
-  _ = win_the_cup(tab)
-  expect tab.is_disabled("Next round") and tab.is_disabled("Play again")
-  wait(1s)
-  expect not tab.is_disabled("Next round") and not tab.is_disabled("Play again")
+  (winner, rivals) = race_groups_and_winners(tab)
+  last = race(tab, rivals.join(" "))
+  tab.click("Name the podium")
+  pick(tab, "{winner} {last[0]} {last[1]}")
+  tab.double_click("Announce!")
+  expect figure(tab, "message") == "Proved in 7 heats. That's par."
 }

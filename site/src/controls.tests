@@ -20,7 +20,6 @@ test "each round has its own field, lanes and par" {
 test "a win leads on to the next round" {
   tab = open_tab("/")
   _ = win_the_cup(tab)
-  wait(1s)
   tab.click("Next round")
   expect tab.texts(css(".brief h2")) == ["The Narrows"] and results(tab).is_empty()
 }

@@ -47,7 +47,6 @@ test "pearls stay on a round's tab when it's played again" {
   tab = open_tab("/")
   _ = win_the_cup(tab)
   expect tab.count(css(".bar .earned")) == 3
-  wait(1s)
   tab.click("Play again")
   expect results(tab).is_empty() and figure(tab, "contenders") == "24"
   expect tab.count(css("[data-round=kelp_cup] .earned")) == 3 and tab.count(css(".earned")) == 3

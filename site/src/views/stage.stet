@@ -63,21 +63,9 @@ view AnnouncingButtons() {
   </button>
 }
 
-// These appear where Announce was, so they wait a moment, in case that was double-clicked.
 view VictoryButtons() {
-  var is_armed = false
-
-  task arm {
-    await sleep(700ms)
-    @is_armed = true
-  }
-
-  <button class="ghost" disabled={not @is_armed} on.click={controls.start_over()}>
-    "Play again"
-  </button>
+  <button class="ghost" on.click={controls.start_over()}>"Play again"</button>
   if regatta.round.next() is some(next) {
-    <button class="primary" disabled={not @is_armed} on.click={controls.go_to(next)}>
-      "Next round"
-    </button>
+    <button class="primary" on.click={controls.go_to(next)}>"Next round"</button>
   }
 }
