@@ -119,6 +119,7 @@ pub fn Evidence.after(self, heat: Heat) -> Evidence? {
 
 // Returns a complete ranking that fits every heat. There always is one.
 pub fn Evidence.ranking(self) -> Ranking {
+  claim never panics
   claim fits(result, @size, @heats)
   claim every a in 0..@size {
     every b in 0..@size {
@@ -182,4 +183,14 @@ proof fn faster_has_fewer_ahead(evidence: Evidence) {
   } by {
     count_grows(evidence.size, other => evidence.beats(other, a), other => evidence.beats(other, b))
   }
+}
+
+// What's known is all that can be proved, and nothing more.
+pub proof fn knows_just_what_is_provable(evidence: Evidence, a: Swimmer, b: Swimmer) {
+  require evidence.has(a), evidence.has(b)
+  claim evidence.beats(a, b) == every ranking: Ranking {
+    if fits(ranking, evidence.size, evidence.heats) { ranking.is_ahead(a, b) }
+  }
+
+  prove evidence.best_for(b).is_ahead(a, b) == evidence.beats(a, b)
 }

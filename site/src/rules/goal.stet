@@ -81,6 +81,7 @@ pub fn is_settled(evidence: Evidence, goal: Goal) -> Bool {
 pub fn refute(evidence: Evidence, goal: Goal, named: [Swimmer]) -> Ranking? {
   require every swimmer in named { evidence.has(swimmer) }
   spec first = goal.first_place(evidence.size)
+  claim never panics
   claim if result is some(ranking) {
     fits(ranking, evidence.size, evidence.heats)
       and any at, swimmer in named { ranking.places[swimmer] != first + at }

@@ -17,6 +17,4 @@ Round is Json
 
 claim every round: Round { round.goal == :podium or round.size % 2 == 1 }
 
-pub fn Round.number(self) -> Int { Int(self) + 1 }
-
 pub fn Round.next(self) -> Round? { Round.all.get(Int(self) + 1) }
