@@ -1,5 +1,5 @@
 // The heats that have been run, and all that follows from them.
-import ./ranking { Ranking, Swimmer, count_grows, everyone }
+import ./ranking { Ranking, Swimmer, everyone }
 
 // The swimmers in one heat, in the order that they finished.
 pub type Heat = List<Swimmer>
@@ -136,7 +136,6 @@ pub fn Evidence.best_for(self, swimmer: Swimmer) -> Ranking {
   claim fits(result, @size, @heats)
   claim every other in 0..@size { result.is_ahead(other, swimmer) == @beats(other, swimmer) }
 
-  proof faster_has_fewer_ahead(self)
   @ranking_led_by(List.filled_by(@size, other => @is_or_beats(other, swimmer)))
 }
 
@@ -146,7 +145,6 @@ pub fn Evidence.worst_for(self, swimmer: Swimmer) -> Ranking {
   claim fits(result, @size, @heats)
   claim every other in 0..@size { result.is_ahead(swimmer, other) == @beats(swimmer, other) }
 
-  proof faster_has_fewer_ahead(self)
   @ranking_led_by(List.filled_by(@size, other => not @is_or_beats(swimmer, other)))
 }
 
@@ -175,13 +173,12 @@ fn Evidence.ranking_led_by(self, leads: [Bool]) -> Ranking {
   )
 }
 
+// Whoever beats `a` beats `b` too, and so does `a` itself.
 proof fn faster_has_fewer_ahead(evidence: Evidence) {
   claim every a in 0..evidence.size {
     every b in 0..evidence.size {
       if evidence.beats(a, b) { evidence.count_faster(a) < evidence.count_faster(b) }
     }
-  } by {
-    count_grows(evidence.size, other => evidence.beats(other, a), other => evidence.beats(other, b))
   }
 }
 

@@ -1,6 +1,6 @@
 // What the player has to find, who is ruled out of it, and how an announcement is judged.
 import ./evidence { Evidence, fits }
-import ./ranking { Ranking, Swimmer, count_grows, everyone, place_counts_those_ahead }
+import ./ranking { Ranking, Swimmer, everyone, place_counts_those_ahead }
 
 pub type Goal = podium | middle
 
@@ -125,16 +125,6 @@ proof fn stays_in_span(evidence: Evidence, ranking: Ranking, swimmer: Swimmer) {
   claim ranking.places[swimmer] <= evidence.size - 1 - evidence.count_slower(swimmer)
 
   place_counts_those_ahead(ranking, swimmer)
-  count_grows(
-    evidence.size,
-    other => evidence.beats(other, swimmer),
-    other => ranking.is_ahead(other, swimmer),
-  )
-  count_grows(
-    evidence.size,
-    other => evidence.beats(swimmer, other),
-    other => ranking.is_ahead(swimmer, other),
-  )
 }
 
 // Both ends of a swimmer's span can really happen.
