@@ -10,6 +10,10 @@ test "seven good heats prove the podium, and then the round is over" {
   podium = win_the_cup(tab)
   expect tab.texts(css(".block")) == ["1st {podium[0]}", "2nd {podium[1]}", "3rd {podium[2]}"]
   expect figure(tab, "message") == "Proved in 7 heats. That's par."
+  for at, name in podium {
+    expect tab.attribute(css(".step-{at} .portrait"), "data-creature") == name
+  }
+
   pick(tab, "Aria Bobbin")
   expect picked(tab).is_empty() and tab.is_disabled("Name the podium")
 }
@@ -26,6 +30,7 @@ test "an announcement after six heats is answered by a whole ranking that fits t
   expect ranking.size == 24 and Set.of(ranking).size == 24 and ranking[..3] != guess
   expect figure(tab, "objection").ends_with("it has {ranking[1]} 2nd, with {guess[1]} 6th.")
   expect ranking[5] == guess[1] and tab.texts(css(".wrong .name")) == guess[1..]
+  expect tab.texts(css(".wanted .place")) == ["1st", "2nd", "3rd"]
   for number, heat in heats {
     tab.click("Check heat {number + 1}")
     expect tab.texts(css(".spotlit .name")) == heat and figure(tab, "checked") == heat.join(" › ")

@@ -119,3 +119,13 @@ test "no run of clicks, keys and reloads breaks the page" {
   set_time_limit(120s)
   open_tab("/").run_random_steps(200)
 }
+
+test "with reduced motion a result comes at once, and the course has the winner nearest the line" {
+  tab = open_tab("/")
+  tab.set_reduced_motion(true)
+  pick(tab, "Aria Bobbin Conga")
+  tab.click("Swim!")
+  [order] = results(tab) else panic("there should be one heat")
+  lefts = order.map(name => tab.bounding_box(css(".racer [data-creature={name}]")).x)
+  expect lefts[0] < lefts[1] < lefts[2]
+}

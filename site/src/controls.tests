@@ -27,6 +27,9 @@ test "a win leads on to the next round" {
 test "the middle swimmer is found by ruling out both ends" {
   tab = open_tab("/")
   open_round(tab, "rock_pool")
+  expect tab.texts(css(".brief p"))
+    == ["Find the middle one of 9, with 4 faster and 4 slower, racing 4 at a time."]
+  expect tab.texts(css(".legend .count")) == ["5", "5"]
   names = field(tab)
   groups = [0, 3, 6].map(from => race(tab, names[from..from + 3].join(" ")))
   middles = race(tab, groups.map(group => group[1]).join(" "))
@@ -35,6 +38,7 @@ test "the middle swimmer is found by ruling out both ends" {
 
   // The fastest middle has five behind it, and the slowest has five ahead.
   expect badge(tab, fast[1], "slower") == "5" and badge(tab, slow[1], "faster") == "5"
+  expect badge(tab, mid[0], "faster") == "" and badge(tab, mid[0], "slower") == "4"
   expect ruled_out(tab) == [fast[0], fast[1], slow[1], slow[2]].sorted()
 
   call_out(tab, mid[1])
@@ -42,6 +46,7 @@ test "the middle swimmer is found by ruling out both ends" {
   expect ranking.size == 9
     and ranking[4] != mid[1]
     and tab.texts(css(".wanted .name")) == [ranking[4]]
+  expect tab.texts(css(".called")) == ["You said 5th"]
   tab.click("Back to the heats")
 
   _ = race(tab, "{fast[2]} {mid[0]} {mid[2]} {slow[0]}")
@@ -64,4 +69,13 @@ test "changing rounds drops a race, its picks and a half-made announcement" {
   tab.click("Name the middle")
   open_round(tab, "needle")
   expect tab.count(css(".podium")) == 0 and tab.count(css(".lane")) == 3
+}
+
+test "a race that was left behind doesn't hold up the next round" {
+  tab = open_tab("/")
+  pick(tab, "Wisp Xeno")
+  tab.click("Swim!")
+  open_round(tab, "narrows")
+  pick(tab, "Aria Bobbin")
+  expect figure(tab, "message") == "There's room for 2 more." and not tab.is_disabled("Swim!")
 }

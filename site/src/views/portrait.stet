@@ -7,6 +7,7 @@ pub view Portrait(creature: Creature) {
     class="portrait"
     viewBox="0 0 80 56"
     aria-hidden="true"
+    data-creature={creature.title}
     style.--hue={creature.hue}
     style.--trim={creature.trim}
     style.--skin={creature.skin}
