@@ -1,7 +1,7 @@
-// What's saved in the browser. It has only the moves, and everything else is worked out from those
-// by the rules.
+// What's saved in the browser. It has the moves, from which the rules work out each game, and the
+// best pearls, which outlast the moves that earned them.
 import json { Json }
-import ./rules/game { Game, Move }
+import ./rules/game { Game, Move, PearlCount }
 import ./rules/round { Round }
 
 // `seed` decides the draw of creatures.
@@ -17,10 +17,25 @@ pub data Logbook {
 
 Logbook is Json
 
-pub fn Logbook.best_pearls(self, round: Round) -> Int { @pearls.get(round.name) else 0 }
+// A save may have been edited by hand, so a count that no win could earn is ignored. If the field's
+// type refused that count, the whole save would be unreadable, and its moves lost too.
+pub fn Logbook.best_pearls(self, round: Round) -> PearlCount {
+  claim result == if @pearls.get(round.name) is some(saved) and 1 <= saved <= 3 { saved } else { 0 }
+
+  saved = @pearls.get(round.name) else return 0
+  PearlCount.of(saved) else 0
+}
 
 // `seed` is only used if this is the round's first move.
 pub fn Logbook.record(edit self, round: Round, seed: Int, move: Move) {
+  claim @attempts[round.name].moves == (old @attempts.get(round.name)?.moves else []) + [move]
+  claim @attempts[round.name].seed == (old @attempts.get(round.name)?.seed else seed)
+  claim if Game.replay(round, @attempts[round.name].moves) returns game {
+    @best_pearls(round) == max(old @best_pearls(round), game.pearls())
+  }
+
+  claim leaves_other_rounds(old self, self, round)
+
   edit attempt = @attempts.get_or_insert(round.name, Attempt { seed })
   attempt.moves.push(move)
   earned = Game.replay(round, attempt.moves).pearls()
@@ -28,5 +43,18 @@ pub fn Logbook.record(edit self, round: Round, seed: Int, move: Move) {
 }
 
 pub fn Logbook.start_over(edit self, round: Round, seed: Int) {
+  claim @attempts.get(round.name) == Attempt { seed, moves: [] }
+  claim @best_pearls(round) == old @best_pearls(round)
+  claim leaves_other_rounds(old self, self, round)
+
   @attempts[round.name] = Attempt { seed }
+}
+
+spec fn leaves_other_rounds(was: Logbook, now: Logbook, round: Round) -> Bool {
+  every other: Round {
+    if other != round {
+      now.attempts.get(other.name) == was.attempts.get(other.name)
+        and now.best_pearls(other) == was.best_pearls(other)
+    }
+  }
 }

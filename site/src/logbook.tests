@@ -15,3 +15,11 @@ test "a round keeps the most pearls that it has ever earned" {
   win_the_rock_pool(edit logbook, 0)
   expect logbook.best_pearls(:rock_pool) == 3 and logbook.best_pearls(:kelp_cup) == 0
 }
+
+test "a saved count of pearls that no win could earn is ignored, and a real win replaces it" {
+  var logbook = Logbook {}
+  logbook.pearls["rock_pool"] = each(99, 4, -1, Int.max_value(), Int.min_value())
+  expect logbook.best_pearls(:rock_pool) == 0
+  win_the_rock_pool(edit logbook, 9)
+  expect logbook.best_pearls(:rock_pool) == 1
+}

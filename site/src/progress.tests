@@ -83,6 +83,19 @@ test "a doctored save can't make a circle of results, or an unproved win" {
     and tab.count(css(".won")) == 0
 }
 
+test "a doctored count of pearls is ignored, and the rest of the save is kept" {
+  tab = open_tab("/")
+  pearls = `{"kelp_cup":99,"narrows":-1,"needle":3,"rock_pool":4,"half_tide":1}`
+  attempts = `{"kelp_cup":{"seed":1,"moves":[{"heat":[0,1]}]}}`
+  tab.store(:local, "heats-in-the-kelp", "\{\"attempts\":{attempts},\"pearls\":{pearls}}")
+  tab.reload()
+  labels = Round.all.map(
+    round => tab.attribute(css("[data-round={round.name}] .pearls"), "aria-label") else ""
+  )
+  expect labels == [0, 0, 3, 0, 1, 0].map(count => "{count} of 3 pearls")
+  expect tab.count(css(".earned")) == 4 and results(tab).size == 1
+}
+
 test "a save that can't be read gives a fresh start" {
   tab = open_tab("/")
   tab.store(:local, "heats-in-the-kelp", "seaweed")

@@ -9,6 +9,8 @@ import ./round { Round }
 pub type Move = heat(Heat) | announcement(List<Swimmer>) | hint
 Move is Json
 
+pub type PearlCount = Int where 0 <= it <= 3
+
 pub type Game {
   pub readonly round: Round,
   pub readonly evidence: Evidence,
@@ -86,7 +88,7 @@ pub fn Game.play(edit self, move: Move) {
 pub fn Game.score(self) -> Int { @evidence.heats.size + @false_calls }
 
 // A win is worth from one to three pearls.
-pub fn Game.pearls(self) -> Int {
+pub fn Game.pearls(self) -> PearlCount {
   over_par = @score() - @round.par
   if not @is_won() { return 0 }
   if over_par <= 0 and not @is_coached { return 3 }
