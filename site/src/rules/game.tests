@@ -23,6 +23,12 @@ test "pearls go by the score against a par of 4, and coaching costs the third" {
   expect won_after([:hint]).pearls() == 2
 }
 
+test "a false call costs one each time it's made, and coaching lasts through any other move" {
+  guess = Move.announcement([4])
+  game = Game.replay(:rock_pool, [:hint, guess, guess, :hint, :heat([0, 1]), :heat([1, 0])])
+  expect (game.false_calls, game.score(), game.is_coached) == (2, 3, true)
+}
+
 test "a move that breaks the rules is ignored" {
   start: List<Move> = [:heat([0, 1])]
   bad: List<Move> = [

@@ -6,6 +6,11 @@ pub type Goal = podium | middle
 
 // A goal asks who holds each of `place_count` places in a row, starting at `first_place`.
 pub fn Goal.first_place(self, size: Size) -> Int {
+  claim if self == :podium { result == 0 }
+
+  // As many are ahead of the middle swimmer as are behind it.
+  claim if self == :middle and size % 2 == 1 { result == size - 1 - result }
+
   match self {
     :podium => 0
     :middle => size / 2
@@ -17,6 +22,20 @@ pub fn Goal.place_count(self) -> Size {
     :podium => 3
     :middle => 1
   }
+}
+
+// An answer is proved if it has a swimmer for each of the goal's places, and every ranking that
+// fits gives them those very places.
+pub spec fn is_proved(evidence: Evidence, goal: Goal, named: [Swimmer]) -> Bool {
+  named.size == goal.place_count()
+    and (every swimmer in named { evidence.has(swimmer) })
+    and every ranking: Ranking {
+      if fits(ranking, evidence.size, evidence.heats) {
+        every at, swimmer in named {
+          ranking.places[swimmer] == goal.first_place(evidence.size) + at
+        }
+      }
+    }
 }
 
 // The best and the worst places that a swimmer could still have.
