@@ -2,6 +2,8 @@
 import ./evidence { Evidence, fits }
 import ./ranking { Ranking, Swimmer, everyone, place_counts_those_ahead }
 
+part proofs/goal
+
 pub type Goal = podium | middle
 
 // A goal asks who holds each of `place_count` places in a row, starting at `first_place`.
@@ -36,6 +38,15 @@ pub spec fn is_proved(evidence: Evidence, goal: Goal, named: [Swimmer]) -> Bool 
         }
       }
     }
+}
+
+// Whether some ranking that fits gives the swimmer one of the goal's places.
+pub spec fn could_place(evidence: Evidence, goal: Goal, swimmer: Swimmer) -> Bool {
+  first = goal.first_place(evidence.size)
+  evidence.has(swimmer) and any ranking: Ranking {
+    fits(ranking, evidence.size, evidence.heats)
+      and first <= ranking.places[swimmer] < first + goal.place_count()
+  }
 }
 
 // The best and the worst places that a swimmer could still have.
@@ -78,12 +89,26 @@ pub fn is_ruled_out(evidence: Evidence, goal: Goal, swimmer: Swimmer) -> Bool {
     }
   }
 
+  // Nobody is kept in who can no longer make it.
+  claim result or could_place(evidence, goal, swimmer)
+
   span = span_of(evidence, swimmer)
   first = goal.first_place(evidence.size)
+  proof span_has_no_gaps(evidence, swimmer, max(span.best, first))
   span.best >= first + goal.place_count() or span.worst < first
 }
 
 pub fn contenders(evidence: Evidence, goal: Goal) -> List<Swimmer> {
+  claim every swimmer in result { could_place(evidence, goal, swimmer) }
+  claim every swimmer in 0..evidence.size {
+    if could_place(evidence, goal, swimmer) { result.has(swimmer) }
+  }
+
+  // Nobody is listed twice, so the size is a true count.
+  claim every later in 0..result.size {
+    every earlier in 0..later { result[earlier] < result[later] }
+  }
+
   everyone(evidence.size).filter(swimmer => not is_ruled_out(evidence, goal, swimmer))
 }
 
@@ -163,4 +188,26 @@ pub proof fn span_is_tight(evidence: Evidence, swimmer: Swimmer) {
     other => evidence.beats(swimmer, other),
     other => worst.is_ahead(swimmer, other),
   )
+}
+
+// So can every place between them.
+pub proof fn span_has_no_gaps(evidence: Evidence, swimmer: Swimmer, place: Int) {
+  require evidence.has(swimmer)
+  claim if span_of(evidence, swimmer).best <= place <= span_of(evidence, swimmer).worst {
+    any ranking: Ranking {
+      fits(ranking, evidence.size, evidence.heats) and ranking.places[swimmer] == place
+    }
+  }
+
+  if span_of(evidence, swimmer).best <= place <= span_of(evidence, swimmer).worst {
+    leaves_the_span_free(evidence, swimmer)
+    dropped = clearing_for(evidence, swimmer).drop(swimmer, place)
+    prove every a in 0..evidence.size {
+      every b in 0..evidence.size {
+        if evidence.beats(a, b) { dropped.is_ahead(a, b) }
+      }
+    }
+
+    prove fits(dropped, evidence.size, evidence.heats)
+  }
 }

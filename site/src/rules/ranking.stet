@@ -57,6 +57,20 @@ pub fn Ranking.order(self) -> List<Swimmer> {
   order
 }
 
+// Drops a swimmer to a later place, and moves up those that it falls behind.
+pub fn Ranking.drop(self, swimmer: Swimmer, to: Int) -> Ranking {
+  require 0 <= swimmer < @places.size, @places[swimmer] <= to < @places.size
+  claim result.places.size == @places.size and result.places[swimmer] == to
+  claim every other, place in @places {
+    other == swimmer or result.places[other] == place - Int(@places[swimmer] < place <= to)
+  }
+
+  from = @places[swimmer]
+  Ranking {
+    places: @places.map(place => if place == from { to } else { place - Int(from < place <= to) }),
+  }
+}
+
 // A swimmer's place is the number of swimmers who are ahead of it.
 pub proof fn place_counts_those_ahead(ranking: Ranking, swimmer: Swimmer) {
   require 0 <= swimmer < ranking.places.size
