@@ -1,12 +1,17 @@
 // The coach suggests a heat to a player who is stuck. It knows only what the player knows.
 import ./evidence { Evidence }
-import ./goal { contenders, is_settled, span_of }
+import ./goal { contenders, has_proved_answer, is_settled, span_of }
 import ./ranking { Swimmer, everyone }
 import ./round { Round }
 import ./sketch { Sketch }
 
 // Returns none if there's nothing left to find out.
 pub fn suggest(evidence: Evidence, round: Round) -> List<Swimmer>? {
+  require evidence.size == round.size
+
+  // The player is told that there's enough just when some announcement would win.
+  claim (result is none) == has_proved_answer(evidence, round.goal)
+
   if is_settled(evidence, round.goal) { return none }
   match round.goal {
     :podium => front_runners(evidence, round.lanes)

@@ -40,6 +40,10 @@ pub spec fn is_proved(evidence: Evidence, goal: Goal, named: [Swimmer]) -> Bool 
     }
 }
 
+pub spec fn has_proved_answer(evidence: Evidence, goal: Goal) -> Bool {
+  any named: List<Swimmer> { is_proved(evidence, goal, named) }
+}
+
 // Whether some ranking that fits gives the swimmer one of the goal's places.
 pub spec fn could_place(evidence: Evidence, goal: Goal, swimmer: Swimmer) -> Bool {
   first = goal.first_place(evidence.size)
@@ -114,6 +118,16 @@ pub fn contenders(evidence: Evidence, goal: Goal) -> List<Swimmer> {
 
 // Whether the heats so far settle every place that the goal asks for.
 pub fn is_settled(evidence: Evidence, goal: Goal) -> Bool {
+  require evidence.size >= goal.place_count()
+  claim result == has_proved_answer(evidence, goal)
+
+  proof answer_is_proved_when_pinned(evidence, goal)
+  prove every named: List<Swimmer> {
+    if is_proved(evidence, goal, named) { are_contenders_pinned(evidence, goal) }
+  } by {
+    proved_answer_pins_contenders(evidence, goal, named)
+  }
+
   contenders(evidence, goal).all(swimmer => {
     span = span_of(evidence, swimmer)
     span.best == span.worst

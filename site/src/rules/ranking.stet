@@ -51,6 +51,11 @@ pub fn Ranking.is_ahead(self, a: Swimmer, b: Swimmer) -> Bool {
 pub fn Ranking.order(self) -> List<Swimmer> {
   claim result.size == @places.size
   claim every swimmer, place in @places { result[place] == swimmer }
+  claim every place, swimmer in result {
+    0 <= swimmer < @places.size and @places[swimmer] == place
+  } by {
+    someone_holds(self, place)
+  }
 
   var order = List.filled(@places.size, 0)
   for swimmer, place in @places { order[place] = swimmer }

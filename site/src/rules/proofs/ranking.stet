@@ -39,3 +39,17 @@ proof fn places_hold_one_each(ranking: Ranking, from: Int, to: Int) {
     spans_add_up(ranking, ranking.places.size, from, to - 1, to)
   }
 }
+
+// No place is empty, since the others haven't room for the whole field.
+proof fn someone_holds(ranking: Ranking, place: Int) {
+  require 0 <= place < ranking.places.size
+  claim any swimmer in 0..ranking.places.size { ranking.places[swimmer] == place }
+
+  size = ranking.places.size
+  places_hold_one_each(ranking, 0, place)
+  places_hold_one_each(ranking, place + 1, size)
+  spans_add_up(ranking, size, 0, place, place + 1)
+  spans_add_up(ranking, size, 0, place + 1, size)
+  prove count_within(ranking, size, 0, size) == size
+  prove count_within(ranking, size, place, place + 1) > 0
+}
