@@ -104,10 +104,20 @@ fn Evidence.is_linked_by(self, heat: [Swimmer], a: Swimmer, b: Swimmer) -> Bool 
   first < last
 }
 
+// Whether this knows what `before` did, what the heat adds to that, and nothing else.
+pub spec fn Evidence.follows(self, before: Evidence, heat: [Swimmer]) -> Bool {
+  @size == before.size and every a in 0..@size {
+    every b in 0..@size {
+      @beats(a, b) == (before.beats(a, b) or before.is_linked_by(heat, a, b))
+    }
+  }
+}
+
 // Adds a heat's result, or returns none if it goes against the earlier ones.
 pub fn Evidence.after(self, heat: Heat) -> Evidence? {
   claim (result is none) == not @allows(heat)
   claim if result is some(next) { next.size == @size and next.heats == @heats + [heat] }
+  claim if result is some(next) { next.follows(self, heat) }
 
   if not @allows(heat) { return none }
   known = List.filled_by(

@@ -4,8 +4,13 @@ import ./evidence { Evidence, Heat }
 import ./goal { Goal }
 import ./ranking { Swimmer, everyone }
 
+part proofs/sketch
+
 // A set of swimmers, with a bit for each.
 type Shoal = u32
+
+// The most swimmers that a shoal has bits for.
+pub const largest_field = 32
 
 pub type Sketch { goal: Goal, faster: List<Shoal>, slower: List<Shoal> }
 
@@ -15,11 +20,38 @@ Doubt is Ordered
 
 pub data Outcome { heat: Heat, doubt: Doubt }
 
-fn only(swimmer: Swimmer) -> Shoal { u32(1) << swimmer }
+// Whether the sketch knows just what the evidence does.
+pub spec fn Sketch.mirrors(self, evidence: Evidence) -> Bool {
+  evidence.size <= largest_field
+    and @faster.size == evidence.size
+    and @slower.size == evidence.size
+    and every swimmer in 0..evidence.size {
+      every other in 0..largest_field {
+        has_bit32(@faster[swimmer], other) == evidence.beats(other, swimmer)
+          and has_bit32(@slower[swimmer], other) == evidence.beats(swimmer, other)
+      }
+    }
+}
+
+fn only(swimmer: Swimmer) -> Shoal {
+  require 0 <= swimmer < largest_field
+  claim every other in 0..largest_field { has_bit32(result, other) == (other == swimmer) }
+
+  u32(1) << swimmer
+}
 
 fn shoal_where(size: Size, is_in: fn(Swimmer) -> Bool) -> Shoal {
+  require size <= largest_field
+  claim every swimmer in 0..largest_field {
+    has_bit32(result, swimmer) == (swimmer < size and is_in(swimmer))
+  }
+
   var shoal: Shoal = 0
   for swimmer in 0..size {
+    invariant every other in 0..largest_field {
+      has_bit32(shoal, other) == (other < swimmer and is_in(other))
+    }
+
     if is_in(swimmer) { shoal |= only(swimmer) }
   }
 
@@ -27,6 +59,9 @@ fn shoal_where(size: Size, is_in: fn(Swimmer) -> Bool) -> Shoal {
 }
 
 pub fn Sketch.new(evidence: Evidence, goal: Goal) -> Sketch {
+  require evidence.size <= largest_field
+  claim result.goal == goal and result.mirrors(evidence)
+
   size = evidence.size
   Sketch {
     goal,
@@ -62,6 +97,13 @@ fn Sketch.finishes(self, entrants: [Swimmer]) -> List<Heat> {
 }
 
 fn Sketch.after(self, heat: [Swimmer]) -> Sketch {
+  claim result.goal == @goal
+  claim every evidence: Evidence {
+    if @mirrors(evidence) and evidence.after(heat) returns some(next) { result.mirrors(next) }
+  } by {
+    if evidence.after(heat) is some(next) { spreads_as_evidence_does(self, evidence, heat, next) }
+  }
+
   Sketch {
     goal: @goal,
     faster: spread(heat, @faster, @slower),
@@ -71,10 +113,41 @@ fn Sketch.after(self, heat: [Swimmer]) -> Sketch {
 
 // Goes down the finishers, and tells each one and its followers of all who are now ahead of them.
 fn spread(heat: [Swimmer], ahead: [Shoal], behind: [Shoal]) -> List<Shoal> {
+  require ahead.size == behind.size <= largest_field
+  require every finisher in heat { 0 <= finisher < ahead.size }
+  claim result.size == ahead.size
+  claim every swimmer in 0..ahead.size {
+    every other in 0..largest_field {
+      has_bit32(result[swimmer], other) == is_passed(heat, heat.size, ahead, behind, swimmer, other)
+    }
+  }
+
   var next: List<Shoal> = copy ahead, leaders: Shoal = 0
-  for finisher in heat {
+  for at, finisher in heat {
+    invariant next.size == ahead.size
+    invariant every other in 0..largest_field {
+      has_bit32(leaders, other) == any earlier in 0..at { is_with(ahead, heat[earlier], other) }
+    }
+
+    invariant every swimmer in 0..ahead.size {
+      every other in 0..largest_field {
+        has_bit32(next[swimmer], other) == is_passed(heat, at, ahead, behind, swimmer, other)
+      }
+    }
+
     followers = behind[finisher] | only(finisher)
+    spec before = next
     for swimmer in 0..next.size {
+      invariant next.size == ahead.size
+      invariant every other in 0..next.size {
+        next[other]
+          == if other < swimmer and has_bit32(followers, other) {
+            before[other] | leaders
+          } else {
+            before[other]
+          }
+      }
+
       if (followers & only(swimmer)) != 0 { next[swimmer] |= leaders }
     }
 
@@ -82,6 +155,30 @@ fn spread(heat: [Swimmer], ahead: [Shoal], behind: [Shoal]) -> List<Shoal> {
   }
 
   next
+}
+
+// Whether `other` is the finisher, or is in its shoal.
+spec fn is_with(shoals: [Shoal], finisher: Swimmer, other: Swimmer) -> Bool {
+  0 <= finisher < shoals.size
+    and 0 <= other < largest_field
+    and (other == finisher or has_bit32(shoals[finisher], other))
+}
+
+// Whether `other` is ahead of the swimmer, once the heat's first `count` finishers are in.
+spec fn is_passed(
+  heat: [Swimmer],
+  count: Int,
+  ahead: [Shoal],
+  behind: [Shoal],
+  swimmer: Swimmer,
+  other: Swimmer,
+) -> Bool {
+  require count <= heat.size, 0 <= swimmer < ahead.size, 0 <= other < largest_field
+
+  has_bit32(ahead[swimmer], other) or any later in 0..count {
+    is_with(behind, heat[later], swimmer)
+      and any earlier in 0..later { is_with(ahead, heat[earlier], other) }
+  }
 }
 
 fn Sketch.doubt(self) -> Doubt {
