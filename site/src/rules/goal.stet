@@ -225,3 +225,36 @@ pub proof fn span_has_no_gaps(evidence: Evidence, swimmer: Swimmer, place: Int) 
     prove fits(dropped, evidence.size, evidence.heats)
   }
 }
+
+// While a goal is open, there are two contenders whose places aren't known, so there's a heat to
+// run.
+pub proof fn two_are_unplaced(evidence: Evidence, goal: Goal) {
+  require evidence.size >= goal.place_count(), not has_proved_answer(evidence, goal)
+  claim any a in 0..evidence.size {
+    any b in 0..evidence.size {
+      a != b and is_unplaced(evidence, goal, a) and is_unplaced(evidence, goal, b)
+    }
+  }
+
+  named = likely_answer(evidence, goal)
+  first = goal.first_place(evidence.size)
+  prove not is_proved(evidence, goal, named)
+  prove every ranking: Ranking {
+    every at, swimmer in named {
+      if fits(ranking, evidence.size, evidence.heats) and ranking.places[swimmer] != first + at {
+        is_unplaced(evidence, goal, swimmer) and any other in 0..evidence.size {
+          other != swimmer and is_unplaced(evidence, goal, other)
+        }
+      }
+    }
+  } by {
+    usurper = ranking.order()[first + at]
+    prove is_unplaced(evidence, goal, swimmer)
+    prove usurper != swimmer and is_unplaced(evidence, goal, usurper)
+  }
+}
+
+pub spec fn is_unplaced(evidence: Evidence, goal: Goal, swimmer: Swimmer) -> Bool {
+  could_place(evidence, goal, swimmer)
+    and span_of(evidence, swimmer).best < span_of(evidence, swimmer).worst
+}

@@ -13,6 +13,7 @@ type Shoal = u32
 pub const largest_field = 32
 
 pub type Sketch { goal: Goal, faster: List<Shoal>, slower: List<Shoal> }
+  claim @faster.size == @slower.size <= largest_field
 
 // How much is left to find out. Doubts compare by `room` first, and then by `open_pairs`.
 pub data Doubt { room: Int, open_pairs: Int }
@@ -22,15 +23,12 @@ pub data Outcome { heat: Heat, doubt: Doubt }
 
 // Whether the sketch knows just what the evidence does.
 pub spec fn Sketch.mirrors(self, evidence: Evidence) -> Bool {
-  evidence.size <= largest_field
-    and @faster.size == evidence.size
-    and @slower.size == evidence.size
-    and every swimmer in 0..evidence.size {
-      every other in 0..largest_field {
-        has_bit32(@faster[swimmer], other) == evidence.beats(other, swimmer)
-          and has_bit32(@slower[swimmer], other) == evidence.beats(swimmer, other)
-      }
+  @faster.size == evidence.size and every swimmer in 0..evidence.size {
+    every other in 0..largest_field {
+      has_bit32(@faster[swimmer], other) == evidence.beats(other, swimmer)
+        and has_bit32(@slower[swimmer], other) == evidence.beats(swimmer, other)
     }
+  }
 }
 
 fn only(swimmer: Swimmer) -> Shoal {
@@ -78,19 +76,70 @@ pub fn Sketch.new(evidence: Evidence, goal: Goal) -> Sketch {
 
 // Tries every way that the entrants could finish, and returns the one that leaves the most doubt.
 pub fn Sketch.worst_outcome(self, entrants: [Swimmer]) -> Outcome {
+  proved require @has_lineup(entrants)
+  claim @could_end(entrants, result.heat) and result.doubt == @after(result.heat).doubt()
+  claim every heat: Heat {
+    if @could_end(entrants, heat) { @after(heat).doubt() <= result.doubt }
+  }
+
   @finishes(entrants.sorted())
       .map(heat => Outcome { heat, doubt: @after(heat).doubt() })
       .max_by(outcome => outcome.doubt)
     else panic("some order always fits")
 }
 
+// Whether these are different swimmers, who are all in the sketch.
+pub spec fn Sketch.has_lineup(self, entrants: [Swimmer]) -> Bool {
+  every at, entrant in entrants {
+    0 <= entrant < @faster.size and every earlier in 0..at { entrants[earlier] != entrant }
+  }
+}
+
+// Whether the heat has just these entrants, and none finishes behind one that it's faster than.
+spec fn Sketch.could_end(self, entrants: [Swimmer], heat: [Swimmer]) -> Bool {
+  is_permutation(heat, entrants) and every earlier, winner in heat {
+    0 <= winner < @faster.size
+      and every later in earlier..heat.size { not has_bit32(@faster[winner], heat[later]) }
+  }
+}
+
 // Every order of the entrants that doesn't go against what's known.
 fn Sketch.finishes(self, entrants: [Swimmer]) -> List<Heat> {
+  proved require @has_lineup(entrants)
+  decreases entrants.size
+  claim every heat in result { @could_end(entrants, heat) }
+  claim every heat: Heat {
+    if @could_end(entrants, heat) { result.has(heat) }
+  }
+
   if entrants.is_empty() { return [[]] }
   var heats = List<Heat>()
-  for winner in entrants {
+  for at, winner in entrants {
+    invariant every heat in heats { @could_end(entrants, heat) }
+    invariant every heat: Heat {
+      if @could_end(entrants, heat) and entrants[..at].has(heat[0]) { heats.has(heat) }
+    }
+
     if entrants.any(rival => (@faster[winner] & only(rival)) != 0) { continue }
-    for rest in @finishes(entrants.filter(rival => rival != winner)) { heats.push([winner] + rest) }
+    others = entrants.filter(rival => rival != winner)
+    proof winner_leads(self, entrants, winner, others)
+    rests = @finishes(others)
+    spec before = heats
+    for done, rest in rests {
+      invariant every heat in heats { @could_end(entrants, heat) }
+      invariant every heat in before { heats.has(heat) }
+      invariant every earlier in rests[..done] { heats.has([winner] + earlier) }
+
+      heats.push([winner] + rest)
+    }
+
+    prove every heat: Heat {
+      if @could_end(entrants, heat) and heat[0] == winner { heats.has(heat) }
+    } by {
+      prove heat == [winner] + heat[1..]
+      prove @could_end(others, heat[1..])
+      prove rests.has(heat[1..])
+    }
   }
 
   heats
