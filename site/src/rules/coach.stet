@@ -62,6 +62,7 @@ fn most_telling(evidence: Evidence, lanes: Size) -> List<Swimmer> {
 }
 
 fn best_of(sketch: Sketch, lineups: [List<Swimmer>]) -> List<Swimmer> {
+  proved require any evidence: Evidence { sketch.mirrors(evidence) }
   proved require every lineup in lineups { sketch.has_lineup(lineup) }
   claim lineups.has(result)
 

@@ -1,9 +1,10 @@
 // The Current is the player's opponent. It has no ranking in mind, and ends each heat in whichever
 // way gives the least away.
+import ./doubt { helps_no_more }
 import ./evidence { Evidence, Heat }
 import ./goal { Goal }
 import ./ranking { Swimmer }
-import ./sketch { Sketch }
+import ./sketch { Sketch, largest_field }
 
 // Whether these are different swimmers, who are all in the field.
 pub fn is_lineup(evidence: Evidence, entrants: [Swimmer]) -> Bool {
@@ -20,13 +21,16 @@ pub fn is_lineup(evidence: Evidence, entrants: [Swimmer]) -> Bool {
 }
 
 pub fn decide(evidence: Evidence, goal: Goal, entrants: [Swimmer]) -> Heat {
-  require is_lineup(evidence, entrants)
+  require is_lineup(evidence, entrants), evidence.size <= largest_field
+  claim never panics except ["deep recursion"]
   claim is_permutation(result, entrants) and evidence.allows(result)
 
-  wanted = Sketch(evidence, goal).worst_outcome(entrants).heat
-  if wanted.sorted() == entrants.sorted() and evidence.allows(wanted) { return wanted }
+  // No other result that fits would be less helpful.
+  claim every other: Heat {
+    if is_permutation(other, entrants) and evidence.after(other) returns some(instead) {
+      if evidence.after(result) returns some(chosen) { helps_no_more(chosen, instead, goal) }
+    }
+  }
 
-  // The search isn't proved, so if it ever went wrong, an honest result would stand in for it.
-  ranking = evidence.ranking()
-  entrants.sorted_by(entrant => ranking.places[entrant])
+  Sketch(evidence, goal).worst_outcome(entrants).heat
 }

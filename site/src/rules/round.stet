@@ -1,6 +1,7 @@
 // The rounds of the regatta.
 import json { Json }
 import ./goal { Goal }
+import ./sketch { largest_field }
 
 // Two dozen swimmers have no single middle one, so the middle rounds have odd fields. Par is the
 // number of heats that the coach needs.
@@ -16,5 +17,8 @@ pub table Round | title: Str        | goal: Goal | size: Size | lanes: Size | pa
 Round is Json
 
 claim every round: Round { round.goal == :podium or round.size % 2 == 1 }
+
+// A heat can always be filled, and the Current can keep track of the whole field.
+claim every round: Round { 2 <= round.lanes <= round.size <= largest_field }
 
 pub fn Round.next(self) -> Round? { Round.all.get(Int(self) + 1) }

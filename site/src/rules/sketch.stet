@@ -1,5 +1,6 @@
-// A quick copy of the evidence, for weighing thousands of heats that might be run. Nothing here is
-// trusted: it only helps to choose among results, and the real evidence checks the choice.
+// A quick copy of the evidence, for weighing thousands of heats that might be run. Its claims tie
+// it to the real evidence, so its choice of result needs no check.
+import ./doubt { helps_no_more, known_pairs, room_of, total_room }
 import ./evidence { Evidence, Heat }
 import ./goal { Goal }
 import ./ranking { Swimmer, everyone }
@@ -77,9 +78,19 @@ pub fn Sketch.new(evidence: Evidence, goal: Goal) -> Sketch {
 // Tries every way that the entrants could finish, and returns the one that leaves the most doubt.
 pub fn Sketch.worst_outcome(self, entrants: [Swimmer]) -> Outcome {
   proved require @has_lineup(entrants)
+  proved require any evidence: Evidence { @mirrors(evidence) }
+  claim never panics except ["deep recursion"]
   claim @could_end(entrants, result.heat) and result.doubt == @after(result.heat).doubt()
   claim every heat: Heat {
     if @could_end(entrants, heat) { @after(heat).doubt() <= result.doubt }
+  }
+
+  prove every evidence: Evidence {
+    if @mirrors(evidence) {
+      any heat: Heat { @could_end(entrants, heat) }
+    }
+  } by {
+    some_order_fits(self, evidence, entrants)
   }
 
   @finishes(entrants.sorted())
@@ -231,6 +242,22 @@ spec fn is_passed(
 }
 
 fn Sketch.doubt(self) -> Doubt {
+  claim every evidence: Evidence {
+    if @mirrors(evidence) {
+      result.room == total_room(evidence, @goal)
+        and result.open_pairs == evidence.size * (evidence.size - 1) / 2 - known_pairs(evidence)
+    }
+  } by {
+    counts_as_evidence_does(self, evidence)
+    sum_same(
+      range_list(0, evidence.size),
+      swimmer => @room_for(swimmer),
+      swimmer => room_of(evidence, @goal, swimmer),
+    )
+    prove @faster.map(shoal => shoal.count_ones())
+      == range_list(0, evidence.size).map(swimmer => evidence.count_faster(swimmer))
+  }
+
   size = @faster.size
   Doubt {
     room: everyone(size).sum(swimmer => @room_for(swimmer)),
@@ -241,6 +268,15 @@ fn Sketch.doubt(self) -> Doubt {
 // How far a swimmer is from being ruled out. The total over the field is at its least just when the
 // goal is settled, so the result with the most room never ends a round that could go on.
 fn Sketch.room_for(self, swimmer: Swimmer) -> Int {
+  require 0 <= swimmer < @faster.size
+  claim never panics
+  claim 0 <= result <= largest_field * largest_field
+  claim every evidence: Evidence {
+    if @mirrors(evidence) { result == room_of(evidence, @goal, swimmer) }
+  } by {
+    counts_as_evidence_does(self, evidence)
+  }
+
   faster = @faster[swimmer].count_ones()
   slower = @slower[swimmer].count_ones()
   majority = @faster.size / 2 + 1

@@ -43,3 +43,67 @@ proof fn winner_leads(sketch: Sketch, entrants: [Swimmer], winner: Swimmer, othe
   prove entrants.count_of(winner) == 1
   prove is_permutation([winner] + others, entrants)
 }
+
+proof fn counts_as_evidence_does(sketch: Sketch, evidence: Evidence) {
+  require sketch.mirrors(evidence)
+  claim every swimmer in 0..evidence.size {
+    sketch.faster[swimmer].count_ones() == evidence.count_faster(swimmer)
+      and sketch.slower[swimmer].count_ones() == evidence.count_slower(swimmer)
+  } by {
+    field = range_list(0, evidence.size)
+    counts_members(sketch.faster[swimmer], evidence.size)
+    count_same(
+      field,
+      other => has_bit32(sketch.faster[swimmer], other),
+      other => evidence.beats(other, swimmer),
+    )
+    counts_members(sketch.slower[swimmer], evidence.size)
+    count_same(
+      field,
+      other => has_bit32(sketch.slower[swimmer], other),
+      other => evidence.beats(swimmer, other),
+    )
+  }
+}
+
+proof fn counts_members(shoal: Shoal, size: Int) {
+  require 0 <= size <= largest_field
+  require every swimmer in size..largest_field { not has_bit32(shoal, swimmer) }
+  claim shoal.count_ones() == range_list(0, size).count(swimmer => has_bit32(shoal, swimmer))
+
+  counts_low_bits(shoal, size, 64)
+  prove shoal.count_ones() == count_ones(u64(shoal), 64)
+}
+
+proof fn counts_low_bits(shoal: Shoal, size: Int, bits: Int) {
+  require 0 <= size <= largest_field, 0 <= bits <= 64
+  require every swimmer in size..largest_field { not has_bit32(shoal, swimmer) }
+  decreases bits
+  claim count_ones(u64(shoal), bits)
+    == range_list(0, min(size, bits)).count(swimmer => has_bit32(shoal, swimmer))
+
+  if bits > 0 {
+    counts_low_bits(shoal, size, bits - 1)
+    prove Int((u64(shoal) >> (bits - 1)) & 1) == Int(has_bit32(shoal, bits - 1))
+  }
+}
+
+// The entrants could always finish as they do in a ranking that fits.
+proof fn some_order_fits(sketch: Sketch, evidence: Evidence, entrants: [Swimmer]) {
+  require sketch.mirrors(evidence), sketch.has_lineup(entrants)
+  claim any heat: Heat { sketch.could_end(entrants, heat) }
+
+  prove sketch.could_end(entrants, in_ranked_order(evidence, entrants))
+}
+
+// Only proofs use this.
+fn in_ranked_order(evidence: Evidence, entrants: [Swimmer]) -> Heat {
+  require every entrant in entrants { evidence.has(entrant) }
+  claim is_permutation(result, entrants)
+  claim every earlier, winner in result {
+    every later in earlier..result.size { not evidence.beats(result[later], winner) }
+  }
+
+  ranking = evidence.ranking()
+  entrants.sorted_by(entrant => ranking.places[entrant])
+}
