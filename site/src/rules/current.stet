@@ -1,8 +1,8 @@
 // The Current is the player's opponent. It has no ranking in mind, and ends each heat in whichever
 // way gives the least away.
-import ./doubt { helps_no_more }
+import ./doubt { helps_no_more, least_room_is_settled }
 import ./evidence { Evidence, Heat }
-import ./goal { Goal }
+import ./goal { Goal, has_proved_answer, is_playable }
 import ./ranking { Swimmer }
 import ./sketch { Sketch, largest_field }
 
@@ -29,6 +29,22 @@ pub fn decide(evidence: Evidence, goal: Goal, entrants: [Swimmer]) -> Heat {
   claim every other: Heat {
     if is_permutation(other, entrants) and evidence.after(other) returns some(instead) {
       if evidence.after(result) returns some(chosen) { helps_no_more(chosen, instead, goal) }
+    }
+  }
+
+  // A round is only settled by this heat if every result that fits would settle it.
+  claim every other: Heat {
+    if is_permutation(other, entrants) and evidence.after(other) returns some(instead) {
+      if evidence.after(result) returns some(chosen) {
+        if is_playable(goal, evidence.size) and has_proved_answer(chosen, goal) {
+          has_proved_answer(instead, goal)
+        }
+      }
+    }
+  } by {
+    if is_playable(goal, evidence.size) {
+      if evidence.after(other) is some(instead) { least_room_is_settled(instead, goal) }
+      if evidence.after(result) is some(chosen) { least_room_is_settled(chosen, goal) }
     }
   }
 

@@ -26,6 +26,11 @@ pub fn Goal.place_count(self) -> Size {
   }
 }
 
+// A podium takes three swimmers, and only an odd field has a middle.
+pub spec fn is_playable(goal: Goal, size: Int) -> Bool {
+  if goal == :podium { size >= 3 } else { size % 2 == 1 }
+}
+
 // An answer is proved if it has a swimmer for each of the goal's places, and every ranking that
 // fits gives them those very places.
 pub spec fn is_proved(evidence: Evidence, goal: Goal, named: [Swimmer]) -> Bool {
@@ -236,7 +241,7 @@ pub proof fn two_are_unplaced(evidence: Evidence, goal: Goal) {
     }
   }
 
-  named = likely_answer(evidence, goal)
+  named = answer_of(evidence.ranking(), goal)
   first = goal.first_place(evidence.size)
   prove not is_proved(evidence, goal, named)
   prove every ranking: Ranking {

@@ -1,6 +1,6 @@
 // The rounds of the regatta.
 import json { Json }
-import ./goal { Goal }
+import ./goal { Goal, is_playable }
 import ./sketch { largest_field }
 
 // Two dozen swimmers have no single middle one, so the middle rounds have odd fields. Par is the
@@ -16,7 +16,7 @@ pub table Round | title: Str        | goal: Goal | size: Size | lanes: Size | pa
 
 Round is Json
 
-claim every round: Round { round.goal == :podium or round.size % 2 == 1 }
+claim every round: Round { is_playable(round.goal, round.size) }
 
 // A heat can always be filled, and the Current can keep track of the whole field.
 claim every round: Round { 2 <= round.lanes <= round.size <= largest_field }

@@ -47,7 +47,7 @@ proof fn leaves_the_span_free(evidence: Evidence, swimmer: Swimmer) {
 }
 
 // Whoever could have one of the goal's places has only one place left.
-spec fn are_contenders_pinned(evidence: Evidence, goal: Goal) -> Bool {
+pub spec fn are_contenders_pinned(evidence: Evidence, goal: Goal) -> Bool {
   every swimmer in 0..evidence.size {
     if could_place(evidence, goal, swimmer) {
       span_of(evidence, swimmer).best == span_of(evidence, swimmer).worst
@@ -55,30 +55,29 @@ spec fn are_contenders_pinned(evidence: Evidence, goal: Goal) -> Bool {
   }
 }
 
-// Those who have the goal's places in one ranking that fits. Only proofs use it.
-fn likely_answer(evidence: Evidence, goal: Goal) -> List<Swimmer> {
-  require evidence.size >= goal.place_count()
+// Those who have the goal's places in a ranking. Only proofs use it.
+pub fn answer_of(ranking: Ranking, goal: Goal) -> List<Swimmer> {
+  require ranking.places.size >= goal.place_count()
   claim result.size == goal.place_count()
   claim every at, swimmer in result {
-    evidence.has(swimmer)
-      and evidence.ranking().places[swimmer] == goal.first_place(evidence.size) + at
+    ranking.places.get(swimmer) == goal.first_place(ranking.places.size) + at
   }
 
-  order = evidence.ranking().order()
-  List.filled_by(goal.place_count(), at => order[goal.first_place(evidence.size) + at])
+  order = ranking.order()
+  List.filled_by(goal.place_count(), at => order[goal.first_place(order.size) + at])
 }
 
 proof fn answer_is_proved_when_pinned(evidence: Evidence, goal: Goal) {
   require evidence.size >= goal.place_count()
   claim if are_contenders_pinned(evidence, goal) { has_proved_answer(evidence, goal) }
 
-  named = likely_answer(evidence, goal)
+  named = answer_of(evidence.ranking(), goal)
   prove every swimmer in named { could_place(evidence, goal, swimmer) }
   prove if are_contenders_pinned(evidence, goal) { is_proved(evidence, goal, named) }
 }
 
 // A swimmer who could have a place is the one who was named for it.
-proof fn proved_answer_pins_contenders(evidence: Evidence, goal: Goal, named: [Swimmer]) {
+pub proof fn proved_answer_pins_contenders(evidence: Evidence, goal: Goal, named: [Swimmer]) {
   require is_proved(evidence, goal, named)
   claim are_contenders_pinned(evidence, goal)
 
