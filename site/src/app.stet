@@ -1,13 +1,36 @@
 import widgets/dialog
 import widgets/tabs
 import ./announcing
+import ./coaching
 import ./keys
+import ./progress
+import ./rules/coach { suggest }
+import ./rules/current { decide }
+import ./rules/game { Game }
+import ./rules/goal { refute }
 import ./views/chart { Chart }
 import ./views/masthead { Masthead }
 import ./views/rebuttal { RebuttalDialog }
 import ./views/scenery { Scenery }
 import ./views/sidebar { Brief, Results }
 import ./views/stage { Stage }
+
+// The page saves no heat but the Current's, and no announcement that it hasn't judged.
+claim before progress.record(move) {
+  match move {
+    :heat(heat) => any decide returned decided { decided == heat }
+    :announcement(named) => any refute(_, _, judged) returned _ { judged == named }
+    :hint => dialog.confirm returned true
+  }
+}
+
+// The coach only speaks once the attempt is marked as coached.
+claim before suggest(_, _) {
+  progress.record(:hint) called or coaching.was_asked returned true
+}
+
+// An unfinished round is only washed away once the player has agreed.
+claim before progress.start_over() { dialog.confirm returned true or Game.is_won returned true }
 
 view Page() {
   <div class="page dark" on.keydown={keys.press(event)}>

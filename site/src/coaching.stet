@@ -4,10 +4,12 @@ import ./progress
 import ./regatta
 import ./rules/coach { suggest }
 
+fn was_asked() -> Bool { progress.game.is_coached }
+
 pub action ask() {
   skip if running
 
-  if not progress.game.is_coached {
+  if not was_asked() {
     is_sure = await dialog.confirm(
       "Ask the coach?",
       detail: "The coach will pick a heat whenever you ask, but this attempt will earn two pearls at most.",

@@ -1,5 +1,7 @@
 import test_tabs { css, open_tab }
-import ./player { call_out, field, figure, follow_the_coach, open_round, pick, picked, ruled_out }
+import ./player {
+  call_out, field, figure, follow_the_coach, open_round, pick, picked, ruled_out, win_the_cup,
+}
 
 with test_tabs
 
@@ -22,4 +24,17 @@ test "turning the coach down changes nothing" {
   tab.click("Coach")
   tab.click("No, thanks")
   expect picked(tab) == ["Aria"] and tab.is_disabled("Start over")
+}
+
+test "a reload doesn't undo coaching, and a fresh attempt does" {
+  tab = open_tab("/")
+  tab.click("Coach")
+  tab.click("Yes, coach me")
+  tab.reload()
+  _ = win_the_cup(tab)
+  expect figure(tab, "message") == "Proved in 7 heats. That's par, with coaching."
+  expect tab.count(css("[data-round=kelp_cup] .earned")) == 2
+  tab.click("Play again")
+  _ = win_the_cup(tab)
+  expect tab.count(css("[data-round=kelp_cup] .earned")) == 3
 }
