@@ -30,6 +30,7 @@ test "an announcement after six heats is answered by a whole ranking that fits t
   expect ranking.size == 24 and Set.of(ranking).size == 24 and ranking[..3] != guess
   expect figure(tab, "objection").ends_with("it has {ranking[1]} 2nd, with {guess[1]} 6th.")
   expect ranking[5] == guess[1] and tab.texts(css(".wrong .name")) == guess[1..]
+  expect tab.texts(css(".wrong .called")) == ["You said 2nd", "You said 3rd"]
   expect tab.texts(css(".wanted .place")) == ["1st", "2nd", "3rd"]
   for number, heat in heats {
     tab.click("Check heat {number + 1}")

@@ -57,6 +57,25 @@ test "the middle swimmer is found by ruling out both ends" {
   expect tab.texts(css(".won .block")) == ["5th {middle}"]
 }
 
+// The veteran has two ahead of it and five behind. Its win would rule the newcomer off the podium,
+// but its loss would put six pairs in order and not three, which tells more about the middle.
+test "the Current plays against the round's own goal" {
+  tab = open_tab("/")
+  (round, veteran_wins) = each(("kelp_cup", false), ("deep_middle", true))
+  open_round(tab, round)
+  names = field(tab)
+  thirds = [0, 5].map(from => race(tab, names[from..from + 5].join(" "))[2])
+  veteran = race(tab, thirds.join(" "))[0]
+  expect (race(tab, "{veteran} {names[10]}")[0] == veteran) == veteran_wins
+}
+
+test "a click on the open round's tab leaves the picks alone" {
+  tab = open_tab("/")
+  pick(tab, "Aria Bobbin")
+  open_round(tab, "kelp_cup")
+  expect picked(tab) == ["Aria", "Bobbin"]
+}
+
 test "changing rounds drops a race, its picks and a half-made announcement" {
   tab = open_tab("/")
   pick(tab, "Wisp Xeno")

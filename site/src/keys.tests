@@ -30,6 +30,25 @@ test "Escape backs out, and Enter announces only a full podium, and only once" {
   expect figure(tab, "false-calls") == "1" and results(tab).is_empty()
 }
 
+test "Escape drops a half-made announcement at no cost" {
+  tab = open_tab("/")
+  tab.click("Name the podium")
+  tab.press("a")
+  expect tab.count(css(".podium")) == 1
+  tab.press("escape")
+  expect tab.count(css(".podium")) == 0
+    and picked(tab).is_empty()
+    and figure(tab, "false-calls") == ""
+}
+
+test "Enter on Clear doesn't start the heat" {
+  tab = open_tab("/")
+  for key in "a b".words() { tab.press(key) }
+  tab.press_in("Clear", "enter")
+  wait(3s)
+  expect picked(tab).is_empty() and results(tab).is_empty()
+}
+
 test "the initials of those who sit a round out do nothing" {
   tab = open_tab("/")
   open_round(tab, "rock_pool")

@@ -52,6 +52,18 @@ test "pearls stay on a round's tab when it's played again" {
   expect tab.count(css("[data-round=kelp_cup] .earned")) == 3 and tab.count(css(".earned")) == 3
 }
 
+test "a poorer win shows its own pearls, and leaves the best on the round's tab" {
+  tab = open_tab("/")
+  _ = win_the_cup(tab)
+  tab.click("Play again")
+  call_out(tab, "Aria Bobbin Conga")
+  tab.click("Back to the heats")
+  _ = win_the_cup(tab)
+  expect tab.count(css(".bar .earned")) == 2
+  tab.reload()
+  expect tab.count(css("[data-round=kelp_cup] .earned")) == 3
+}
+
 test "two tabs that race at once end up with the same heats" {
   first = open_tab("/")
   second = open_tab("/")

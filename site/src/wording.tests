@@ -37,6 +37,11 @@ test "a victory counts false calls against par" {
     == "Proved in 3 heats and 2 false calls. That's 1 over par, with coaching."
 }
 
+test "a dossier names the place of a swimmer who has only one left" {
+  game = Game.replay(:rock_pool, [:heat([0, 1, 2, 3]), :heat([3, 4, 5, 6]), :heat([6, 7, 8])])
+  expect dossier(game, 4, names) == "Ed must be 5th."
+}
+
 test "a dossier gives a swimmer's span, or those who rule it out" {
   game = Game.replay(:rock_pool, [:heat([0, 1, 2, 3]), :heat([3, 4, 5, 6])])
   expect dossier(game, 8, names) == "Ivy hasn't raced, and could finish anywhere."
