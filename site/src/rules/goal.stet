@@ -243,7 +243,6 @@ pub proof fn two_are_unplaced(evidence: Evidence, goal: Goal) {
 
   named = answer_of(evidence.ranking(), goal)
   first = goal.first_place(evidence.size)
-  prove not is_proved(evidence, goal, named)
   prove every ranking: Ranking {
     every at, swimmer in named {
       if fits(ranking, evidence.size, evidence.heats) and ranking.places[swimmer] != first + at {
@@ -254,7 +253,6 @@ pub proof fn two_are_unplaced(evidence: Evidence, goal: Goal) {
     }
   } by {
     usurper = ranking.order()[first + at]
-    prove is_unplaced(evidence, goal, swimmer)
     prove usurper != swimmer and is_unplaced(evidence, goal, usurper)
   }
 }

@@ -47,10 +47,6 @@ fn shoal_where(size: Size, is_in: fn(Swimmer) -> Bool) -> Shoal {
 
   var shoal: Shoal = 0
   for swimmer in 0..size {
-    invariant every other in 0..largest_field {
-      has_bit32(shoal, other) == (other < swimmer and is_in(other))
-    }
-
     if is_in(swimmer) { shoal |= only(swimmer) }
   }
 
@@ -184,7 +180,6 @@ fn spread(heat: [Swimmer], ahead: [Shoal], behind: [Shoal]) -> List<Shoal> {
 
   var next: List<Shoal> = copy ahead, leaders: Shoal = 0
   for at, finisher in heat {
-    invariant next.size == ahead.size
     invariant every other in 0..largest_field {
       has_bit32(leaders, other) == any earlier in 0..at { is_with(ahead, heat[earlier], other) }
     }
@@ -196,18 +191,7 @@ fn spread(heat: [Swimmer], ahead: [Shoal], behind: [Shoal]) -> List<Shoal> {
     }
 
     followers = behind[finisher] | only(finisher)
-    spec before = next
     for swimmer in 0..next.size {
-      invariant next.size == ahead.size
-      invariant every other in 0..next.size {
-        next[other]
-          == if other < swimmer and has_bit32(followers, other) {
-            before[other] | leaders
-          } else {
-            before[other]
-          }
-      }
-
       if (followers & only(swimmer)) != 0 { next[swimmer] |= leaders }
     }
 

@@ -74,11 +74,10 @@ proof fn no_spare_room_settles(evidence: Evidence, ranking: Ranking, goal: Goal)
       room_only_shrinks(evidence, other, goal, rival)
     }
 
+    // Only the winner has room enough to be first, and so on down the podium.
     prove rivals[0] == named[0]
     prove if goal == :podium { rivals[1] == named[1] and rivals[2] == named[2] }
   }
-
-  prove is_proved(evidence, goal, named)
 }
 
 proof fn settled_has_no_spare_room(
@@ -96,7 +95,6 @@ proof fn settled_has_no_spare_room(
     room_of(evidence, goal, swimmer) == final_room(ranking, goal, swimmer)
   } by {
     span = span_of(evidence, swimmer)
-    prove span.best <= ranking.places[swimmer] <= span.worst
     prove is_ruled_out(evidence, goal, swimmer) or span.best == span.worst
   }
 }

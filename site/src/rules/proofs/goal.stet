@@ -73,6 +73,8 @@ proof fn answer_is_proved_when_pinned(evidence: Evidence, goal: Goal) {
 
   named = answer_of(evidence.ranking(), goal)
   prove every swimmer in named { could_place(evidence, goal, swimmer) }
+
+  // A pinned swimmer has the same place in every other ranking.
   prove if are_contenders_pinned(evidence, goal) { is_proved(evidence, goal, named) }
 }
 

@@ -35,6 +35,7 @@ proof fn places_hold_one_each(ranking: Ranking, from: Int, to: Int) {
   claim count_within(ranking, ranking.places.size, from, to) <= to - from
 
   if from < to {
+    // The last place holds at most one more than those before it.
     places_hold_one_each(ranking, from, to - 1)
     spans_add_up(ranking, ranking.places.size, from, to - 1, to)
   }
@@ -48,8 +49,9 @@ proof fn someone_holds(ranking: Ranking, place: Int) {
   size = ranking.places.size
   places_hold_one_each(ranking, 0, place)
   places_hold_one_each(ranking, place + 1, size)
+
+  // The field is those ahead of the place, those in it and those behind it.
   spans_add_up(ranking, size, 0, place, place + 1)
   spans_add_up(ranking, size, 0, place + 1, size)
   prove count_within(ranking, size, 0, size) == size
-  prove count_within(ranking, size, place, place + 1) > 0
 }

@@ -36,12 +36,7 @@ proof fn winner_leads(sketch: Sketch, entrants: [Swimmer], winner: Swimmer, othe
     if sketch.could_end(entrants, heat) and heat[0] == winner {
       sketch.could_end(others, heat[1..])
     }
-  } by {
-    prove heat == [winner] + heat[1..]
   }
-
-  prove entrants.count_of(winner) == 1
-  prove is_permutation([winner] + others, entrants)
 }
 
 proof fn counts_as_evidence_does(sketch: Sketch, evidence: Evidence) {
@@ -72,7 +67,6 @@ proof fn counts_members(shoal: Shoal, size: Int) {
   claim shoal.count_ones() == range_list(0, size).count(swimmer => has_bit32(shoal, swimmer))
 
   counts_low_bits(shoal, size, 64)
-  prove shoal.count_ones() == count_ones(u64(shoal), 64)
 }
 
 proof fn counts_low_bits(shoal: Shoal, size: Int, bits: Int) {
@@ -82,10 +76,7 @@ proof fn counts_low_bits(shoal: Shoal, size: Int, bits: Int) {
   claim count_ones(u64(shoal), bits)
     == range_list(0, min(size, bits)).count(swimmer => has_bit32(shoal, swimmer))
 
-  if bits > 0 {
-    counts_low_bits(shoal, size, bits - 1)
-    prove Int((u64(shoal) >> (bits - 1)) & 1) == Int(has_bit32(shoal, bits - 1))
-  }
+  if bits > 0 { counts_low_bits(shoal, size, bits - 1) }
 }
 
 // The entrants could always finish as they do in a ranking that fits.
