@@ -3,6 +3,7 @@ import widgets/tabs
 import ./announcing
 import ./coaching
 import ./keys
+import ./logbook { Logbook }
 import ./progress
 import ./rules/coach { suggest }
 import ./rules/current { decide }
@@ -31,6 +32,10 @@ claim before suggest(_, _) {
 
 // An unfinished round is only washed away once the player has agreed.
 claim before progress.start_over() { dialog.confirm returned true or Game.is_won returned true }
+
+// There's no other way to save a move, or to wash one away.
+claim never uses Logbook.record except [progress.record]
+claim never uses Logbook.start_over except [progress.start_over]
 
 view Page() {
   <div class="page dark" on.keydown={keys.press(event)}>
