@@ -17,38 +17,72 @@ It's written in Stet, whose pages are experimental, and it has only been tried i
 - A heat takes from two swimmers up to the number of lanes. It can't be undone, though a round can be started over.
 - A false call costs as much as a heat. Making par without the coach earns three pearls, coming within two of it earns two, and any other win earns one.
 - Par is the number of heats that the coach needs. It isn't known to be the fewest possible.
-- The Current looks one heat ahead. It tries every order that fits, and takes the one that leaves the swimmers furthest from being ruled out.
-- Each round's moves and best pearls are saved in the browser. Saved moves are replayed through the rules, and one that breaks them is ignored.
+- The Current looks one heat ahead. It tries every order that fits, and takes the one that leaves the swimmers furthest from being ruled out. Among equals, it takes the one that puts the fewest pairs in order.
+- Each round's moves and best pearls are saved in the browser. Saved moves are replayed through the rules, and one that breaks them is ignored. So is a saved count of pearls that no win could earn. A save that's edited to have three pearls, or kinder results that still agree with each other, is believed.
 
 ## The rules that it keeps
 
-These are proved, for any heats, about the code in site/src/rules. A ranking *fits* if it has the whole field with no ties, and agrees with every heat.
+### Proved
 
-| Rule | Where |
+These hold for any heats. A ranking *fits* if it has the whole field with no ties, and agrees with every heat. An answer is *proved* if its swimmers have those very places in every ranking that fits.
+
+| The evidence | Where |
 |-|-|
 | One strict ranking always fits every heat run so far. | `Evidence.ranking` |
 | One swimmer counts as provably faster than another just when that's so in every ranking that fits. | `knows_just_what_is_provable` |
-| A swimmer is ruled off the podium just when at least three others are provably faster. No ranking that fits would give it a medal. | `is_ruled_out` |
-| A swimmer is ruled out of the middle just when more than half of the field is provably faster, or more than half provably slower. No ranking that fits has it in the middle. | `is_ruled_out` |
+| A swimmer could finish in every place from its best to its worst, and in no other. | `span_of`, `span_has_no_gaps` |
+| A swimmer is ruled off the podium just when at least three others are provably faster. | `is_ruled_out` |
+| A swimmer is ruled out of the middle just when more than half of the field is provably faster, or more than half provably slower. | `is_ruled_out` |
+| Those still in it are just those whom some ranking that fits gives a wanted place, each counted once. | `contenders` |
 | A premature announcement is answered with a complete ranking that fits and contradicts it. A proved one is never refused. | `refute` |
-| A round is won only by naming swimmers who have those very places in every ranking that fits. | `Game` |
-| A heat's result has just the swimmers who were entered, and goes against no earlier heat. | `decide` |
 
-The search that chooses a result isn't proved. Its choice is checked on every call, and a plain result that's proved to fit stands in if the check fails.
+| The Current and the coach | Where |
+|-|-|
+| A heat's result has just the swimmers who were entered, and goes against no earlier heat. The search never fails to find one. | `decide` |
+| No other result that fits is less helpful, by the measure in rules/doubt.stet. | `decide` |
+| A heat only settles a round if every result that fits would settle it. | `decide` |
+| The coach says that you have enough just when there's a proved answer. Otherwise it picks a heat that can be run. | `is_settled`, `suggest` |
 
-These are only tested:
+| The game | Where |
+|-|-|
+| Until a round is won, any lineup of different swimmers that fits the lanes can race, and any full answer can be announced. Nothing else can. | `Game.can_race`, `Game.can_announce` |
+| A proved answer always wins, nothing else does, and no move changes a round that's won. | `Game`, `Game.play` |
+| A premature announcement adds exactly one false call, and no other move adds one or takes one away. | `Game.play` |
+| Only asking the coach marks an attempt as coached, and no move undoes that. | `Game.play` |
+| A win earns the pearls that are listed above, and an unfinished round earns none. | `Game.pearls` |
+| A round's best is from 0 to 3 pearls, whatever is saved. A move raises it to what the attempt has earned, and never lowers it. Starting over keeps it. Neither changes another round. | `Logbook` |
 
-- The Current never lets a round be settled while some result would keep it open. That's compared with trying every result, on fields of five.
-- The coach makes par in each round, and knows when there's nothing left to find out.
+Three more claims, in app.stet, cover every handler. They rest on Stet's experimental model of a page.
+
+- The page saves no heat but one that the Current returned, and no announcement that hasn't been judged.
+- The coach only speaks after the attempt is marked as coached, which takes the player's yes.
+- An unfinished round is only started over after the player's yes.
+
+### Where the proofs stop
+
+- The Current's claims are about one heat. It isn't proved to make a whole round as long as it could be. They cover fields of up to 32, which every round is proved to have, and assume that its search, one call deep for each lane, has the stack that it needs.
+- The page's claims say which calls came first, and not that they were given the right round or evidence. That's only tested.
+- No claim says what a view draws, or what the browser's storage keeps. If two tabs save within a few milliseconds, one move may be lost.
+
+### Checked at run time
+
+Nothing stands in for a wrong result. A call that breaks a `require`, such as asking the Current about a swimmer who isn't in the field, panics, and the page reports it. A save that can't be read gives a fresh start.
+
+### Only tested
+
+- The coach makes par in each round, and its heats find out something new.
+- Replaying a save plays each of its moves in order, and a save survives a reload and reaches other tabs.
 - The diagram's lines lead from each swimmer to just those who are provably slower, and no two swimmers overlap.
-- The score, the pearls and the saving.
-- All that the page shows and does. Page tests play whole rounds, and read back the results, badges, lines, rankings and sentences.
+- All that the page shows, and what its controls do. Page tests read back the results, badges, lines, rankings and sentences. In referee.tests, each round is played to its end, and what's shown is checked against a model that shares no code with the rules.
+
+The proved rules have tests too. The evidence and the goals are compared with every ranking of a field of five, and the Current with every possible result on each round's own field and lanes.
 
 ## The code
 
 | In site/src | What's there |
 |-|-|
 | rules/ | Rankings, evidence, goals, the Current and the coach, with no vars or views |
+| rules/proofs/ | Lemmas, and functions that only proofs use |
 | diagram/ | Where the diagram's swimmers and lines go |
 | progress, regatta, announcing, coaching, controls, keys | The page's state, and what changes it |
 | cast, logbook, wording | The creatures, the saved data and the sentences |
