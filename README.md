@@ -45,7 +45,7 @@ These hold for any heats. A ranking *fits* if it has the whole field with no tie
 
 | The game | Where |
 |-|-|
-| Until a round is won, any lineup of different swimmers that fits the lanes can race, and any full answer can be announced. Nothing else can. | `Game.can_race`, `Game.can_announce` |
+| Until a round is won, any two or more different swimmers who fit in the lanes can race, and any answer with a different swimmer for each place can be announced. Nothing else can. | `Game.can_race`, `Game.can_announce` |
 | A proved answer always wins, nothing else does, and no move changes a round that's won. | `Game`, `Game.play` |
 | A premature announcement adds exactly one false call, and no other move adds one or takes one away. | `Game.play` |
 | Only asking the coach marks an attempt as coached, and no move undoes that. | `Game.play` |
@@ -61,7 +61,7 @@ Three more claims, in app.stet, cover every handler. They rest on Stet's experim
 ### Where the proofs stop
 
 - The Current's claims are about one heat. It isn't proved to make a whole round as long as it could be. They cover fields of up to 32, which every round is proved to have, and assume that its search, one call deep for each lane, has the stack that it needs.
-- The page's claims say which calls came first, and not that they were given the right round or evidence. That's only tested.
+- The page's claims say which calls came first. That those calls are about the open round and its evidence is only tested.
 - No claim says what a view draws, or what the browser's storage keeps. If two tabs save within a few milliseconds, one move may be lost.
 
 ### Checked at run time
