@@ -122,3 +122,17 @@ test "the game goes on when nothing can be saved" {
   _ = race(tab, "Conga Delphi")
   expect results(tab).size == 2
 }
+
+// A test can't kill the browser. This takes what a kill can, which is all that was written to
+// `:local` in the last minute.
+test "heats and pearls outlast a browser that's killed" {
+  tab = open_tab("/")
+  _ = win_the_cup(tab)
+  open_round(tab, "needle")
+  order = race(tab, "Aria Bobbin Conga")
+  for key in tab.stored_keys(:local) { tab.store(:local, key, none, is_heard: false) }
+  tab.reload()
+  wait(1s)
+  open_round(tab, "needle")
+  expect results(tab) == [order] and tab.count(css("[data-round=kelp_cup] .earned")) == 3
+}
