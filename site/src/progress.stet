@@ -1,13 +1,20 @@
 // The state that outlasts a reload: the round that's open, and the moves that were made in each.
+import json
 import storage
 import ./controls
 import ./logbook { Attempt, Logbook }
 import ./rules/game { Game, Move }
 import ./rules/round { Round }
 
-// Another tab may have played on, which leaves whatever was being picked here out of date.
+const save_key = "heats-in-the-kelp"
+
+// Earlier releases saved in `:local`. That logbook is carried on from, until there's a newer one.
+var earlier = json.try_decode<Logbook>(Storage.get(:local, save_key) else "") else Logbook {}
+
+// Only `:unsent` outlasts a browser that's killed. Another tab may have played on, which leaves
+// whatever was being picked here out of date.
 live saved =
-  storage.slot("heats-in-the-kelp", Logbook {}, on.outside_change: controls.clear_stage())
+  storage.slot(save_key, @earlier, area: :unsent, on.outside_change: controls.clear_stage())
 
 pub var round: Round = @saved.value.last_round
 var first_seed = new_seed()

@@ -1,4 +1,3 @@
-import json
 import test_tabs { css, open_tab, wait }
 import ./player { call_out, field, figure, open_round, pick, picked, race, results, win_the_cup }
 
@@ -88,7 +87,7 @@ test "a doctored save can't make a circle of results, or an unproved win" {
   ]
   var doctored = Logbook {}
   doctored.attempts["kelp_cup"] = Attempt { seed: -5, moves }
-  tab.store(:local, "heats-in-the-kelp", json.encode(doctored))
+  tab.store(:unsent, "heats-in-the-kelp", json.encode(doctored))
   tab.reload()
   expect results(tab).size == 2
     and figure(tab, "false-calls") == "1"
@@ -99,7 +98,7 @@ test "a doctored count of pearls is ignored, and the rest of the save is kept" {
   tab = open_tab("/")
   pearls = `{"kelp_cup":99,"narrows":-1,"needle":3,"rock_pool":4,"half_tide":1}`
   attempts = `{"kelp_cup":{"seed":1,"moves":[{"heat":[0,1]}]}}`
-  tab.store(:local, "heats-in-the-kelp", "\{\"attempts\":{attempts},\"pearls\":{pearls}}")
+  tab.store(:unsent, "heats-in-the-kelp", "\{\"attempts\":{attempts},\"pearls\":{pearls}}")
   tab.reload()
   labels = Round.all.map(
     round => tab.attribute(css("[data-round={round.name}] .pearls"), "aria-label") else ""
@@ -110,7 +109,7 @@ test "a doctored count of pearls is ignored, and the rest of the save is kept" {
 
 test "a save that can't be read gives a fresh start" {
   tab = open_tab("/")
-  tab.store(:local, "heats-in-the-kelp", "seaweed")
+  tab.store(each(:unsent, :local), "heats-in-the-kelp", "seaweed")
   tab.reload()
   expect race(tab, "Aria Bobbin").size == 2
 }
@@ -135,4 +134,23 @@ test "heats and pearls outlast a browser that's killed" {
   wait(1s)
   open_round(tab, "needle")
   expect results(tab) == [order] and tab.count(css("[data-round=kelp_cup] .earned")) == 3
+}
+
+test "an earlier release's save is carried on from, and doesn't come back after starting over" {
+  tab = open_tab("/")
+  attempts = `{"needle":{"seed":1,"moves":[{"heat":[0,1]}]}}`
+  old_save = "\{\"last_round\":\"needle\",\"attempts\":{attempts},\"pearls\":\{\"narrows\":2}}"
+  tab.store(:local, "heats-in-the-kelp", old_save)
+  tab.reload()
+  order = race(tab, "Aria Bobbin")
+  tab.reload()
+  expect tab.texts(css(".brief h2")) == ["The Needle"]
+  expect results(tab) == [["Quill", "Marina"], order]
+  tab.click("Start over")
+  tab.click("Wash them away")
+  tab.reload()
+  expect results(tab).is_empty() and tab.count(css("[data-round=narrows] .earned")) == 2
+
+  // It's left for that release to find, after a rollback.
+  expect tab.stored(:local, "heats-in-the-kelp") == old_save
 }
