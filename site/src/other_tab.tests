@@ -1,0 +1,50 @@
+// What a tab does when another one saves. The other's saves are written straight to the storage.
+import json
+import test_tabs { BrowserTab, open_tab }
+import ./logbook { Attempt, Logbook }
+import ./player { call_out, field, figure, results }
+import ./rules/game { Move }
+
+with test_tabs
+
+const save_key = "heats-in-the-kelp"
+
+// These heats put all nine of the Rock Pool in order, so 4 is in the middle.
+const win: List<Move> = [
+  :heat([0, 1, 2, 3]),
+  :heat([3, 4, 5, 6]),
+  :heat([6, 7, 8]),
+  :announcement([4]),
+]
+
+fn in_rock_pool(moves: [Move], seed: Int = 1) -> Logbook {
+  var logbook = Logbook { last_round: :rock_pool }
+  logbook.attempts["rock_pool"] = Attempt { seed, moves }
+  logbook
+}
+
+fn open_with(logbook: Logbook) -> BrowserTab {
+  tab = open_tab("/")
+  tab.store(:unsent, save_key, json.encode(logbook))
+  tab.reload()
+  tab
+}
+
+// News of a save takes a moment to reach a tab, and may never reach one that's frozen.
+fn save_unheard(tab: BrowserTab, logbook: Logbook) {
+  tab.store(:unsent, save_key, json.encode(logbook), is_heard: false)
+}
+
+test "a tab that has missed a heat doesn't charge a false call without showing a ranking" {
+  tab = open_with(in_rock_pool([]))
+  save_unheard(tab, in_rock_pool(win[..1]))
+  call_out(tab, field(tab)[0])
+  expect figure(tab, "false-calls") == "" and results(tab).size == 1
+}
+
+test "Play again doesn't wash away an attempt that this tab hasn't heard of" {
+  tab = open_with(in_rock_pool(win))
+  save_unheard(tab, in_rock_pool(win[..2], seed: 2))
+  tab.click("Play again")
+  expect results(tab).size == 2
+}
