@@ -1,8 +1,8 @@
 // What a tab does when another one saves. The other's saves are written straight to the storage.
 import json
-import test_tabs { BrowserTab, open_tab }
+import test_tabs { BrowserTab, css, open_tab, wait }
 import ./logbook { Attempt, Logbook }
-import ./player { call_out, field, figure, results }
+import ./player { call_out, field, figure, pick, picked, results }
 import ./rules/game { Move }
 
 with test_tabs
@@ -47,4 +47,50 @@ test "Play again doesn't wash away an attempt that this tab hasn't heard of" {
   save_unheard(tab, in_rock_pool(win[..2], seed: 2))
   tab.click("Play again")
   expect results(tab).size == 2
+}
+
+type Deed = race | announce | ask_coach | start_over
+
+fn Deed.perform(self, tab: BrowserTab) {
+  match self {
+    :race => {
+      pick(tab, field(tab)[..2].join(" "))
+      tab.click("Swim!")
+    }
+    :announce => call_out(tab, field(tab)[0])
+    :ask_coach => {
+      tab.click("Coach")
+      tab.click("Yes, coach me")
+    }
+    :start_over => {
+      tab.click("Start over")
+      tab.click("Wash them away")
+    }
+  }
+}
+
+// Each way that an attempt with one heat can be changed from elsewhere.
+fn each_change() -> Logbook {
+  each(
+    in_rock_pool(win[..2]),
+    in_rock_pool(win[..1] + [:announcement([0])]),
+    in_rock_pool(win[..1] + [:hint]),
+    in_rock_pool(win),
+    in_rock_pool([], seed: 2),
+    in_rock_pool(win[..1], seed: 2),
+    Logbook { last_round: :rock_pool },
+  )
+}
+
+test "nothing that's done to an out-of-date attempt is saved or shown, and the tab catches up" {
+  tab = open_with(in_rock_pool(win[..1]))
+  newer = each_change()
+  save_unheard(tab, newer)
+  each(Deed.all).perform(tab)
+  wait(3s)
+  expect tab.stored(:unsent, save_key) == json.encode(newer)
+  expect picked(tab).is_empty() and tab.count(css(".racer, .ranking")) == 0
+  caught_up = (figure(tab, "message"), results(tab))
+  tab.reload()
+  expect caught_up == (figure(tab, "message"), results(tab))
 }
