@@ -40,7 +40,7 @@ pub fn announce() {
   if not @is_ready { return }
   called = copy @named
   answer = refute(regatta.game.evidence, regatta.round.goal, called)
+  if not progress.record(:announcement(called)) { return }
   @rebuttal = answer.map(ranking => Rebuttal { named: called, ranking })
   @steps = []
-  progress.record(:announcement(called))
 }

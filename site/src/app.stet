@@ -27,7 +27,7 @@ claim before progress.record(move) {
 
 // The coach only speaks once the attempt is marked as coached.
 claim before suggest(_, _) {
-  progress.record(:hint) called or coaching.was_asked returned true
+  progress.record(:hint) returned true or coaching.was_asked returned true
 }
 
 // An unfinished round is only washed away once the player has agreed.

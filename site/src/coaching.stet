@@ -16,8 +16,7 @@ pub action ask() {
       accept: "Yes, coach me",
       decline: "No, thanks",
     )
-    if not is_sure { return }
-    progress.record(:hint)
+    if not is_sure or not progress.record(:hint) { return }
   }
 
   if suggest(progress.game.evidence, progress.round) is some(lineup) {

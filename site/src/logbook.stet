@@ -26,28 +26,49 @@ pub fn Logbook.best_pearls(self, round: Round) -> PearlCount {
   PearlCount.of(saved) else 0
 }
 
-// `seed` is only used if this is the round's first move.
-pub fn Logbook.record(edit self, round: Round, seed: Int, move: Move) {
-  claim @attempts[round.name].moves == (old @attempts.get(round.name)?.moves else []) + [move]
-  claim @attempts[round.name].seed == (old @attempts.get(round.name)?.seed else seed)
-  claim if Game.replay(round, @attempts[round.name].moves) returns game {
+// `seed` is only used if the round has never been played.
+pub fn Logbook.attempt_at(self, round: Round, seed: Int) -> Attempt {
+  claim result == (@attempts.get(round.name) else Attempt { seed, moves: [] })
+
+  @attempts.get(round.name) else Attempt { seed }
+}
+
+// `seen` is the attempt that the player had in front of them. If another tab has changed it since,
+// the move was chosen and judged by the wrong game, so this refuses it and returns false.
+pub fn Logbook.record(edit self, round: Round, seen: Attempt, move: Move) -> Bool {
+  claim result == (old @attempt_at(round, seen.seed) == seen)
+  claim if result {
+    @attempts.get(round.name) == Attempt { seed: seen.seed, moves: seen.moves + [move] }
+  } else {
+    identical(self, old self)
+  }
+
+  claim if result and Game.replay(round, @attempts[round.name].moves) returns game {
     @best_pearls(round) == max(old @best_pearls(round), game.pearls())
   }
 
   claim leaves_other_rounds(old self, self, round)
 
-  edit attempt = @attempts.get_or_insert(round.name, Attempt { seed })
+  if @attempt_at(round, seen.seed) != seen { return false }
+  edit attempt = @attempts.get_or_insert(round.name, seen)
   attempt.moves.push(move)
   earned = Game.replay(round, attempt.moves).pearls()
   if earned > @best_pearls(round) { @pearls[round.name] = earned }
+  true
 }
 
-pub fn Logbook.start_over(edit self, round: Round, seed: Int) {
-  claim @attempts.get(round.name) == Attempt { seed, moves: [] }
+// Only the attempt that the player has seen is washed away.
+pub fn Logbook.start_over(edit self, round: Round, seen: Attempt, seed: Int) {
+  claim if old @attempt_at(round, seen.seed) == seen {
+    @attempts.get(round.name) == Attempt { seed, moves: [] }
+  } else {
+    identical(self, old self)
+  }
+
   claim @best_pearls(round) == old @best_pearls(round)
   claim leaves_other_rounds(old self, self, round)
 
-  @attempts[round.name] = Attempt { seed }
+  if @attempt_at(round, seen.seed) == seen { @attempts[round.name] = Attempt { seed } }
 }
 
 spec fn leaves_other_rounds(was: Logbook, now: Logbook, round: Round) -> Bool {

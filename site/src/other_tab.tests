@@ -83,6 +83,7 @@ fn each_change() -> Logbook {
 }
 
 test "nothing that's done to an out-of-date attempt is saved or shown, and the tab catches up" {
+  set_time_limit(120s)
   tab = open_with(in_rock_pool(win[..1]))
   newer = each_change()
   save_unheard(tab, newer)

@@ -20,7 +20,7 @@ pub var round: Round = @saved.value.last_round
 var first_seed = new_seed()
 
 pub live logbook: Logbook = @saved.value
-pub live attempt: Attempt = @logbook.attempts.get(@round.name) else Attempt { seed: @first_seed }
+pub live attempt: Attempt = @logbook.attempt_at(@round, @first_seed)
 pub live game = Game.replay(@round, @attempt.moves)
 
 fn new_seed() -> Int { Random.below(1_000_000_000) }
@@ -30,12 +30,13 @@ pub fn open(next: Round) {
   @saved.change(it => it.last_round = next)
 }
 
-pub fn record(move: Move) {
-  (current, seed) = (@round, @attempt.seed)
-  @saved.change(it => it.record(current, seed, move))
+// Returns false if another tab turns out to have changed the attempt. The move then doesn't count.
+pub fn record(move: Move) -> Bool {
+  (current, seen) = (@round, copy @attempt)
+  @saved.change(it => it.record(current, seen, move))
 }
 
 pub fn start_over() {
-  (current, seed) = (@round, new_seed())
-  @saved.change(it => it.start_over(current, seed))
+  (current, seen, seed) = (@round, copy @attempt, new_seed())
+  @saved.change(it => it.start_over(current, seen, seed))
 }

@@ -68,9 +68,9 @@ pub action swim() {
   before = copy progress.game
   if not before.can_race(@picks) { return }
   heat = decide(before.evidence, @round.goal, @picks)
+  if not progress.record(:heat(heat)) { return }
   @race = Race { lanes: @picks, heat, before }
   @picks = []
-  progress.record(:heat(heat))
   if not Window.matches_media("(prefers-reduced-motion: reduce)") { await sleep(race_time) }
   @notice = wording.commentary(before, progress.game.evidence, @names)
 
