@@ -2,7 +2,7 @@
 import json
 import test_tabs { BrowserTab, css, open_tab, wait }
 import ./logbook { Attempt, Logbook }
-import ./player { call_out, field, figure, pick, picked, results }
+import ./player { call_out, field, figure, open_round, pick, picked, results }
 import ./rules/game { Move }
 
 with test_tabs
@@ -94,4 +94,14 @@ test "nothing that's done to an out-of-date attempt is saved or shown, and the t
   caught_up = (figure(tab, "message"), results(tab))
   tab.reload()
   expect caught_up == (figure(tab, "message"), results(tab))
+}
+
+test "the answer to a false call stays up while another tab looks at another round" {
+  first = open_tab("/")
+  second = open_tab("/")
+  call_out(first, "Aria Bobbin Conga")
+  wait(1s)
+  open_round(second, "needle")
+  wait(1s)
+  expect first.count(css(".ranking li")) == 24
 }
