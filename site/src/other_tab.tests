@@ -105,3 +105,60 @@ test "the answer to a false call stays up while another tab looks at another rou
   wait(1s)
   expect first.count(css(".ranking li")) == 24
 }
+
+// All that can be under way in a tab, and isn't saved.
+type Business = picking | racing | naming | reading_answer | reading_advice
+
+fn Business.begin(self, tab: BrowserTab) {
+  match self {
+    :picking => pick(tab, field(tab)[0])
+    :racing => Deed.race.perform(tab)
+    :naming => {
+      tab.click("Name the middle")
+      pick(tab, field(tab)[0])
+    }
+    :reading_answer => Deed.announce.perform(tab)
+    :reading_advice => Deed.ask_coach.perform(tab)
+  }
+}
+
+fn is_stage_clear(tab: BrowserTab) -> Bool {
+  picked(tab).is_empty() and tab.count(css(".racer, .ranking, .podium:not(.won)")) == 0
+}
+
+test "what's under way is left alone by a save that doesn't change the open round" {
+  set_time_limit(120s)
+  tab = open_with(in_rock_pool(win[..1]))
+  each(Business.all).begin(tab)
+  shown = tab.screen()
+  var newer = json.decode<Logbook>(tab.stored(:unsent, save_key) else panic("it was saved"))
+  newer.last_round = :needle
+  if each(false, true) {
+    newer.attempts["needle"] = Attempt { seed: 2, moves: [:heat([0, 1])] }
+  }
+
+  tab.store(:unsent, save_key, json.encode(newer))
+  wait(100ms)
+  expect tab.screen() == shown and not is_stage_clear(tab)
+}
+
+test "what's under way is dropped by any save that changes the open round" {
+  set_time_limit(120s)
+  tab = open_with(in_rock_pool(win[..1]))
+  each(Business.all).begin(tab)
+
+  // One of these takes back this tab's own move, as the loser of two saves at once would see.
+  newer = each(in_rock_pool(win[..2]), in_rock_pool(win[..1], seed: 2), in_rock_pool(win[..1]))
+  is_changed = tab.stored(:unsent, save_key) != json.encode(newer)
+  tab.store(:unsent, save_key, json.encode(newer))
+  wait(100ms)
+  expect is_stage_clear(tab) == is_changed
+}
+
+test "a move counts, and is shown, after an unheard save that doesn't change the open round" {
+  tab = open_with(in_rock_pool(win[..1]))
+  save_unheard(tab, Logbook { ..in_rock_pool(win[..1]), last_round: :needle })
+  each(Business.racing, Business.reading_answer, Business.reading_advice).begin(tab)
+  wait(100ms)
+  expect not is_stage_clear(tab)
+}
