@@ -67,3 +67,9 @@ test "keys don't reach the game from the help" {
   tab.click("Dive in")
   expect picked(tab).is_empty() and tab.count(css("dialog")) == 0
 }
+
+test "an initial can be typed as the capital that it's shown as" {
+  tab = open_tab("/")
+  tab.press("shift+a")
+  expect picked(tab) == ["Aria"]
+}
