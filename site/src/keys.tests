@@ -73,3 +73,13 @@ test "an initial can be typed as the capital that it's shown as" {
   tab.press("shift+a")
   expect picked(tab) == ["Aria"]
 }
+
+test "each initial picks its own swimmer, with or without Shift, but not with Ctrl or Alt" {
+  tab = open_tab("/")
+  (held, picks) = each(("", true), ("shift+", true), ("ctrl+", false), ("alt+", false))
+  for name in field(tab) {
+    tab.press("{held}{name.first_bytes(1).lower_ascii()}")
+    expect picked(tab).join(" ") == if picks { name } else { "" }
+    tab.press("escape")
+  }
+}
