@@ -9,11 +9,19 @@ type Shortcut = choose(Swimmer) | back_out
 
 var listener = shortcuts.Listener()
 
-live commands = everyone(regatta.names.size).map(swimmer => shortcuts.Command {
-  id: Shortcut.choose(swimmer),
-  label: regatta.names[swimmer],
-  keys: regatta.names[swimmer].first_bytes(1).lower_ascii(),
-}) + [shortcuts.Command { id: Shortcut.back_out, label: "Clear", keys: "escape" }]
+live commands = everyone(regatta.names.size)
+    .flat_map(swimmer => commands_for(swimmer, regatta.names[swimmer]))
+  + [shortcuts.Command { id: Shortcut.back_out, label: "Clear", keys: "escape" }]
+
+// An initial can be typed as a small letter or as a capital.
+fn commands_for(swimmer: Swimmer, name: Str) -> List<shortcuts.Command<Shortcut>> {
+  initial = name.first_bytes(1).lower_ascii()
+  ["", "shift+"].map(held => shortcuts.Command {
+    id: Shortcut.choose(swimmer),
+    label: name,
+    keys: "{held}{initial}",
+  })
+}
 
 pub fn press(event: KeyEvent) {
   shortcut = @listener.press(event, @commands) else return
