@@ -83,3 +83,32 @@ test "each initial picks its own swimmer, with or without Shift, but not with Ct
     tab.press("escape")
   }
 }
+
+// Makes a tall diagram, and goes through its swimmers with Tab and back with Shift+Tab.
+fn expect_focus_in_sight(width: Int, height: Int) {
+  tab = open_tab("/")
+  tab.resize(width, height)
+  tab.set_reduced_motion(true)
+  open_round(tab, "needle")
+  names = field(tab)
+  for three in names.chunks(3) {
+    for name in three { tab.press(name.first_bytes(1).lower_ascii()) }
+    tab.press("enter")
+  }
+
+  expect results(tab).size == 8
+  tab.focus(css(".token[data-name=Aria]"))
+  for key in ["tab", "shift+tab"] {
+    for _ in 1..names.size {
+      tab.press(key)
+      focused = tab.bounding_box(css(".token:focus"))
+      expect not focused.overlaps(tab.bounding_box(css("#stage")))
+      expect not focused.overlaps(tab.bounding_box(css("#dossier")))
+    }
+  }
+}
+
+test "the swimmer with the focus isn't hidden under the course in a narrow window" {
+  set_time_limit(120s)
+  expect_focus_in_sight(800, 700)
+}
