@@ -84,19 +84,24 @@ test "each initial picks its own swimmer, with or without Shift, but not with Ct
   }
 }
 
-// Makes a tall diagram, and goes through its swimmers with Tab and back with Shift+Tab.
-fn expect_focus_in_sight(width: Int, height: Int) {
+test "the swimmer with the focus is never hidden under the course or the caption" {
+  set_time_limit(120s)
+  (width, height) = each((800, 700), (640, 600), (390, 800), (320, 600), (1280, 800))
   tab = open_tab("/")
   tab.resize(width, height)
   tab.set_reduced_motion(true)
   open_round(tab, "needle")
+
+  // The diagram is made tall by separate heats, and on a phone by ones that form a chain.
   names = field(tab)
-  for three in names.chunks(3) {
-    for name in three { tab.press(name.first_bytes(1).lower_ascii()) }
+  var last_home = names[0]
+  for at, three in names.chunks(3) {
+    lineup: List<Text> = if width < 640 and at > 0 { three[..2] + [last_home] } else { three }
+    for name in lineup { tab.press(name.first_bytes(1).lower_ascii()) }
     tab.press("enter")
+    last_home = results(tab)[at][2]
   }
 
-  expect results(tab).size == 8
   tab.focus(css(".token[data-name=Aria]"))
   for key in ["tab", "shift+tab"] {
     for _ in 1..names.size {
@@ -106,9 +111,4 @@ fn expect_focus_in_sight(width: Int, height: Int) {
       expect not focused.overlaps(tab.bounding_box(css("#dossier")))
     }
   }
-}
-
-test "the swimmer with the focus isn't hidden under the course in a narrow window" {
-  set_time_limit(120s)
-  expect_focus_in_sight(800, 700)
 }
