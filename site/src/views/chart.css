@@ -115,6 +115,11 @@
 .token.named .disc { background: #6d6a3a; box-shadow: 0 0 0 3px var(--gold), 0 0 16px var(--gold) }
 .token.named .name { background: var(--gold); color: var(--deep); text-shadow: none }
 
+/* The focus is scrolled clear of the course, which sticks above, and a phone's caption below. */
+@media (width < 940px) and (height >= 600px) {
+  .token { scroll-margin-top: 240px }
+}
+
 /* On a phone the diagram is turned on its side, with the fastest at the top. */
 @media (width < 640px) {
   .chart { padding-inline: 4px }
@@ -131,5 +136,6 @@
     --disc: clamp(30px, min(62cqh / var(--columns), 68cqw / var(--rows)), 72px);
     left: var(--across);
     top: var(--along);
+    scroll-margin-bottom: 80px;
   }
 }
