@@ -17,7 +17,7 @@ import ./views/sidebar { Brief, Results }
 import ./views/stage { Stage }
 
 // The page saves no heat but the Current's, and no announcement that it hasn't judged.
-claim before progress.record(move) {
+claim before Logbook.record(_, _, _, move) {
   match move {
     :heat(heat) => any decide returned decided { decided == heat }
     :announcement(named) => any refute(_, _, judged) returned _ { judged == named }
@@ -31,11 +31,14 @@ claim before suggest(_, _) {
 }
 
 // An unfinished round is only washed away once the player has agreed.
-claim before progress.start_over() { dialog.confirm returned true or Game.is_won returned true }
+claim before Logbook.start_over(_, _, _, _) {
+  dialog.confirm returned true or Game.is_won returned true
+}
 
 // There's no other way to save a move, or to wash one away.
 claim never uses Logbook.record except [progress.record]
 claim never uses Logbook.start_over except [progress.start_over]
+claim never uses Storage.set except [progress.open, progress.record, progress.start_over]
 
 view Page() {
   <div class="page dark" on.keydown={keys.press(event)}>

@@ -4,7 +4,11 @@ import ./progress
 import ./regatta
 import ./rules/coach { suggest }
 
-fn was_asked() -> Bool { progress.game.is_coached }
+fn was_asked() -> Bool {
+  claim result == progress.game.is_coached
+
+  progress.game.is_coached
+}
 
 pub action ask() {
   skip if running

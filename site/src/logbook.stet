@@ -8,14 +8,17 @@ import ./rules/round { Round }
 pub data Attempt { seed: Int, moves: List<Move> = [] }
 Attempt is Json
 
-// The maps go by a round's name. `pearls` has the best of all the attempts at each.
-pub data Logbook {
-  last_round: Round = :kelp_cup,
+// The maps go by a round's name. `pearls` has the best of all the attempts at each. They're
+// private, so that no other file can change them behind the claims below.
+pub type Logbook {
+  pub last_round: Round = :kelp_cup,
   attempts: Map<Text, Attempt> = Map(),
   pearls: Map<Text, Int> = Map(),
 }
 
-Logbook is Json
+pub Logbook is Json
+
+pub fn Logbook.new() -> Logbook { Logbook {} }
 
 // A save may have been edited by hand, so a count that no win could earn is ignored. If the field's
 // type refused that count, the whole save would be unreadable, and its moves lost too.

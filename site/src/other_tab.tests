@@ -1,13 +1,23 @@
 // What a tab does when another one saves. The other's saves are written straight to the storage.
-import json
+import json { Json }
 import test_tabs { BrowserTab, css, open_tab, wait }
-import ./logbook { Attempt, Logbook }
+import ./logbook { Attempt }
 import ./player { call_out, field, figure, open_round, pick, picked, results }
 import ./rules/game { Move }
+import ./rules/round { Round }
 
 with test_tabs
 
 const save_key = "heats-in-the-kelp"
+
+// A logbook as it's stored, with its fields open to these tests.
+data Save {
+  last_round: Round,
+  attempts: Map<Text, Attempt> = Map(),
+  pearls: Map<Text, Int> = Map(),
+}
+
+Save is Json
 
 // These heats put all nine of the Rock Pool in order, so 4 is in the middle.
 const win: List<Move> = [
@@ -17,22 +27,22 @@ const win: List<Move> = [
   :announcement([4]),
 ]
 
-fn in_rock_pool(moves: [Move], seed: Int = 1) -> Logbook {
-  var logbook = Logbook { last_round: :rock_pool }
-  logbook.attempts["rock_pool"] = Attempt { seed, moves }
-  logbook
+fn in_rock_pool(moves: [Move], seed: Int = 1) -> Save {
+  var save = Save { last_round: :rock_pool }
+  save.attempts["rock_pool"] = Attempt { seed, moves }
+  save
 }
 
-fn open_with(logbook: Logbook) -> BrowserTab {
+fn open_with(save: Save) -> BrowserTab {
   tab = open_tab("/")
-  tab.store(:unsent, save_key, json.encode(logbook))
+  tab.store(:unsent, save_key, json.encode(save))
   tab.reload()
   tab
 }
 
 // News of a save takes a moment to reach a tab, and may never reach one that's frozen.
-fn save_unheard(tab: BrowserTab, logbook: Logbook) {
-  tab.store(:unsent, save_key, json.encode(logbook), is_heard: false)
+fn save_unheard(tab: BrowserTab, save: Save) {
+  tab.store(:unsent, save_key, json.encode(save), is_heard: false)
 }
 
 test "a tab that has missed a heat doesn't charge a false call without showing a ranking" {
@@ -70,7 +80,7 @@ fn Deed.perform(self, tab: BrowserTab) {
 }
 
 // Each way that an attempt with one heat can be changed from elsewhere.
-fn each_change() -> Logbook {
+fn each_change() -> Save {
   each(
     in_rock_pool(win[..2]),
     in_rock_pool(win[..1] + [:announcement([0])]),
@@ -78,7 +88,7 @@ fn each_change() -> Logbook {
     in_rock_pool(win),
     in_rock_pool([], seed: 2),
     in_rock_pool(win[..1], seed: 2),
-    Logbook { last_round: :rock_pool },
+    Save { last_round: :rock_pool },
   )
 }
 
@@ -131,7 +141,7 @@ test "what's under way is left alone by a save that doesn't change the open roun
   tab = open_with(in_rock_pool(win[..1]))
   each(Business.all).begin(tab)
   shown = tab.screen()
-  var newer = json.decode<Logbook>(tab.stored(:unsent, save_key) else panic("it was saved"))
+  var newer = json.decode<Save>(tab.stored(:unsent, save_key) else panic("it was saved"))
   newer.last_round = :needle
   if each(false, true) {
     newer.attempts["needle"] = Attempt { seed: 2, moves: [:heat([0, 1])] }
@@ -157,7 +167,7 @@ test "what's under way is dropped by any save that changes the open round" {
 
 test "a move counts, and is shown, after an unheard save that doesn't change the open round" {
   tab = open_with(in_rock_pool(win[..1]))
-  save_unheard(tab, Logbook { ..in_rock_pool(win[..1]), last_round: :needle })
+  save_unheard(tab, Save { ..in_rock_pool(win[..1]), last_round: :needle })
   each(Business.racing, Business.reading_answer, Business.reading_advice).begin(tab)
   wait(100ms)
   expect not is_stage_clear(tab)

@@ -9,7 +9,7 @@ import ./rules/round { Round }
 const save_key = "heats-in-the-kelp"
 
 // Earlier releases saved in `:local`. That logbook is carried on from, until there's a newer one.
-var earlier = json.try_decode<Logbook>(Storage.get(:local, save_key) else "") else Logbook {}
+var earlier = json.try_decode<Logbook>(Storage.get(:local, save_key) else "") else Logbook()
 
 // Only `:unsent` outlasts a browser that's killed.
 live saved = storage.slot(save_key, @earlier, area: :unsent, on.outside_change: catch_up())

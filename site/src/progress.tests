@@ -85,9 +85,8 @@ test "a doctored save can't make a circle of results, or an unproved win" {
     :heat([3, 99]),
     :announcement([0, 1, 2]),
   ]
-  var doctored = Logbook {}
-  doctored.attempts["kelp_cup"] = Attempt { seed: -5, moves }
-  tab.store(:unsent, "heats-in-the-kelp", json.encode(doctored))
+  doctored = json.encode(Attempt { seed: -5, moves })
+  tab.store(:unsent, "heats-in-the-kelp", "\{\"attempts\":\{\"kelp_cup\":{doctored}}}")
   tab.reload()
   expect results(tab).size == 2
     and figure(tab, "false-calls") == "1"
