@@ -172,3 +172,12 @@ test "a move counts, and is shown, after an unheard save that doesn't change the
   wait(100ms)
   expect not is_stage_clear(tab)
 }
+
+test "a race gets no commentary once another tab has started the round over" {
+  tab = open_with(in_rock_pool([]))
+  Deed.race.perform(tab)
+  wait(each(0ms, 2399ms))
+  tab.store(:unsent, save_key, json.encode(in_rock_pool([], seed: 2)))
+  wait(3s)
+  expect figure(tab, "message") == "Pick up to 4 swimmers below for heat 1."
+}

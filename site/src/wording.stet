@@ -45,7 +45,7 @@ pub fn mission(round: Round) -> Text {
 
 // Tells what a heat changed.
 pub fn commentary(before: Game, after: Evidence, names: [Text]) -> Text {
-  heat = after.heats.last() else return ""
+  heat = after.heats.last() else panic("a heat has just been run")
   goal = before.round.goal
   left = contenders(after, goal)
   dropped = contenders(before.evidence, goal).filter(swimmer => not left.has(swimmer))
@@ -91,7 +91,8 @@ pub fn announcing_prompt(round: Round, steps: [Swimmer?]) -> Text {
 pub fn objection(game: Game, named: [Swimmer], ranking: Ranking, names: [Text]) -> Text {
   first = game.round.goal.first_place(game.round.size)
   order = ranking.order()
-  at = everyone(named.size).first_where(at => order[first + at] != named[at]) else return ""
+  at = everyone(named.size).first_where(at => order[first + at] != named[at])
+    else panic("the ranking contradicts the announcement")
   (called, place) = (named[at], first + at)
   opening = if game.evidence.heats.is_empty() {
     "With no heats run, this ranking is as good as any"
