@@ -33,3 +33,34 @@ test "after any muddle, the coach suggests a heat that finds out something new" 
     a => lineup.any(b => a != b and not evidence.beats(a, b) and not evidence.beats(b, a))
   )
 }
+
+// The README puts these to the owner, so it has to change if the Current stops falling for them.
+test "two rounds can be won in fewer heats than the coach needs" {
+  half_tide: List<List<Int>> = [
+    [1, 10, 12, 13],
+    [3, 6, 8, 12],
+    [0, 7, 9, 14],
+    [5, 8, 9, 11],
+    [4, 5, 7, 10],
+    [0, 2, 5, 12],
+    [0, 2, 4, 13],
+  ]
+  deep_middle: List<List<Int>> = [
+    [0, 2, 6, 11, 14],
+    [3, 12, 13, 15, 18],
+    [1, 9, 17, 20, 21],
+    [4, 6, 7, 13, 17],
+    [7, 9, 16, 19, 22],
+    [5, 8, 9, 10, 13],
+    [8, 11, 12, 14, 19],
+    [3, 5, 11, 14, 22],
+  ]
+  for (round, lineups) in [(Round.half_tide, half_tide), (Round.deep_middle, deep_middle)] {
+    var evidence = Evidence(round.size)
+    for lineup in lineups {
+      evidence = evidence.after(decide(evidence, round.goal, lineup)) else panic("it's allowed")
+    }
+
+    expect is_settled(evidence, round.goal) and lineups.size < round.par
+  }
+}
