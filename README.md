@@ -80,7 +80,7 @@ Three more claims, in app.stet, cover every handler. They rest on Stet's experim
 
 ### Checked at run time
 
-Nothing stands in for a wrong result. A call that breaks a `require`, such as asking the Current about a swimmer who isn't in the field, panics, and the page reports it. A save that can't be read gives a fresh start.
+Nothing stands in for a wrong result. A call that breaks a `require`, such as asking the Current about a swimmer who isn't in the field, panics, and the page reports it. A save that can't be read gives a fresh start, or an earlier release's save if there is one.
 
 ### Only tested
 
