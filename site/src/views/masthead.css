@@ -20,6 +20,9 @@ h1 { margin-right: auto; font-size: 28px; text-shadow: 0 2px 10px #04222f }
 .rounds :global([role="tab"][aria-selected="true"]) { background: var(--deep); box-shadow: 0 0 0 1.5px var(--mint); color: var(--foam) }
 .round { display: flex; flex-direction: column; align-items: center; gap: 3px; line-height: 1.2 }
 
+/* It's the label that's scrolled into sight, so this takes in its tab and the edge of the next. */
+.round { scroll-margin: 16px 40px }
+
 @media (width < 1100px) {
   h1 { font-size: 24px }
   header { column-gap: 8px }

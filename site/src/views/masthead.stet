@@ -10,6 +10,14 @@ import ./pearls { Pearls }
 pub view Masthead() {
   var shows_help = false
 
+  // In a narrow window the row of tabs slides, and only the open round's tab names that round.
+  task show_open_tab {
+    restart on regatta.round
+
+    await next_draw()
+    Window.scroll_into_view("round-{regatta.round.name}")
+  }
+
   <header>
     <h1>"Heats in the Kelp"</h1>
     <tabs.Tabs
@@ -21,7 +29,7 @@ pub view Masthead() {
       on.select={controls.go_to(value)}
     >
       view label(round) {
-        <span class="round" data-round={round.name}>
+        <span id="round-{round.name}" class="round" data-round={round.name}>
           {round.title}<Pearls count={progress.logbook.best_pearls(round)}/>
         </span>
       }
