@@ -1,6 +1,7 @@
 // What the page does with a save that it can't read in full.
-import test_tabs { BrowserTab, css, open_tab }
-import ./player { field, figure, open_round, race, results, win_with_the_coach }
+import random
+import test_tabs { BrowserTab, css, open_tab, wait }
+import ./player { open_round, race, results, win_with_the_coach }
 import ./rules/round { Round }
 
 with test_tabs
@@ -91,5 +92,225 @@ test "half a save gives a fresh start, with a notice that can be dismissed" {
   tab.click("Dismiss")
   expect notices(tab) == 0
   expect pearls_by_round(tab) == [0, 0, 0, 0, 0, 0] and heats_by_round(tab) == [0, 0, 0, 0, 0, 0]
+  expect notices(tab) == 0
+}
+
+// No part of a save, and no seed, move or swimmer, can be one of these.
+const junk: List<Text> = [
+  `2.5`,
+  `"lagoon"`,
+  `null`,
+  `true`,
+  `[1]`,
+  `{"dive":[1]}`,
+  `1e999`,
+  `99999999999999999999`,
+  `"\ud800"`,
+  `{"seed":1,"seed":2}`,
+  "[".repeat(500) + "]".repeat(500),
+]
+
+// What has become of one part of a save. The number chooses the junk, and where it goes.
+type Fate = sound | missing | damaged(u8)
+
+fn Fate.member(self, name: Str, sound: Str, places: [Str] = ["?"]) -> Text? {
+  value: Text = match self {
+    :sound => sound
+    :missing => return none
+    :damaged(pick) => places[pick / junk.size % places.size].replace("?", junk[pick % junk.size])
+  }
+
+  "\"{name}\":{value}"
+}
+
+fn object_of(members: [Text?]) -> Text { "\{{members.filter_map(member => member).join(",")}}" }
+
+// Each round has its own number of heats, and neighbors have different pearls.
+fn sound_heats(round: Round) -> Int { Int(round) + 1 }
+fn sound_pearls(round: Round) -> Int { Int(round) % 3 + 1 }
+
+fn save_with(last_round: Fate, attempts: [Fate], pearls: [Fate]) -> Text {
+  saved_attempts = Round.all.map(round => {
+    heats = List.filled_by(sound_heats(round), at => "\{\"heat\":[{at},{at + 1}]}").join(",")
+    attempts[Int(round)].member(round.name, "\{\"seed\":1,\"moves\":[{heats}]}", places: [
+      `?`,
+      `{"seed":?,"moves":[{"heat":[0,1]}]}`,
+      `{"seed":1,"moves":[{"heat":[0,1]},?]}`,
+      `{"seed":1,"moves":[{"heat":[0,1]},{"announcement":[?]}]}`,
+    ])
+  })
+
+  saved_pearls =
+    Round.all.map(round => pearls[Int(round)].member(round.name, "{sound_pearls(round)}"))
+
+  object_of([
+    last_round.member("last_round", `"needle"`),
+    "\"attempts\":{object_of(saved_attempts)}",
+    "\"pearls\":{object_of(saved_pearls)}",
+  ])
+}
+
+const all_sound = List.filled(6, Fate.sound)
+
+fn open_with(save: Str, is_from_earlier_release: Bool = false) -> BrowserTab {
+  tab = open_tab("/")
+  tab.store(if is_from_earlier_release { :local } else { :unsent }, save_key, save, is_heard: false)
+  tab.reload()
+  tab
+}
+
+fn expect_only_damage_is_lost(last_round: Fate, attempts: [Fate], pearls: [Fate], is_old: Bool) {
+  tab = open_with(save_with(last_round, attempts, pearls), is_from_earlier_release: is_old)
+  is_damaged = ([last_round] + attempts + pearls).any(fate => fate is :damaged(_))
+  expect notices(tab) == if is_damaged { 1 } else { 0 }
+  expect open_title(tab) == if last_round == :sound { "The Needle" } else { "The Kelp Cup" }
+
+  // What was rescued has to last through the next save too.
+  var heats =
+    Round.all.map(round => if attempts[Int(round)] == :sound { sound_heats(round) } else { 0 })
+  _ = race(tab, "Wisp Xeno")
+  heats[if last_round == :sound { 2 } else { 0 }] += 1
+  tab.reload()
+  expect notices(tab) == 0 and heats_by_round(tab) == heats
+  expect pearls_by_round(tab)
+    == Round.all.map(round => if pearls[Int(round)] == :sound { sound_pearls(round) } else { 0 })
+}
+
+test "a mix of damage costs just the damaged parts, in this release's save or an earlier one's" {
+  set_time_limit(120s)
+  var rng = random.new(each(0..12))
+  fates = List.filled_by(13, _ => match rng.below(4) {
+    0 => Fate.missing
+    1 => Fate.damaged(u8(rng.below(256)))
+    else => Fate.sound
+  })
+
+  expect_only_damage_is_lost(fates[0], fates[1..7], fates[7..], each(false, true))
+}
+
+test "each part can be damaged or missing alone, and only damage is reported" {
+  set_time_limit(120s)
+  var fates = List.filled(13, Fate.sound)
+  at = each(0..13)
+  fates[at] = each(Fate.missing, Fate.damaged(u8(at * 5)))
+  expect_only_damage_is_lost(fates[0], fates[1..7], fates[7..], false)
+}
+
+test "junk in place of all the attempts, or all the pearls, leaves the others" {
+  bad = each("2.5", `"lagoon"`, "[1]")
+  tab = open_with("\{\"attempts\":{bad},\"pearls\":\{\"narrows\":2}}")
+  expect notices(tab) == 1 and pearls_by_round(tab) == [0, 2, 0, 0, 0, 0]
+  attempts = `{"kelp_cup":{"seed":1,"moves":[{"heat":[0,1]}]}}`
+  other = open_with("\{\"attempts\":{attempts},\"pearls\":{bad}}")
+  expect notices(other) == 1 and results(other).size == 1
+}
+
+test "a name that's given twice costs no other part" {
+  name = each("last_round", "attempts", "pearls", "narrows")
+  whole = save_with(:sound, all_sound, all_sound)
+  tab = open_with(whole.replace("\"{name}\":", "\"{name}\":2.5,\"{name}\":"))
+  expect notices(tab) == 1 and open_title(tab) == "The Needle"
+  expect pearls_by_round(tab) == [1, 2, 3, 1, 2, 3] and heats_by_round(tab) == [1, 2, 3, 4, 5, 6]
+}
+
+test "a save that can't be read at all is reported, and an earlier release's stands in" {
+  tab = open_with(save_with(:sound, all_sound, all_sound), is_from_earlier_release: true)
+  nothing_sound = `{"last_round":7,"attempts":7,"pearls":{"narrows":2.5}}`
+  tab.store(:unsent, save_key, each("", "seaweed", "null", "[]", `{"pearls":{`, nothing_sound))
+  tab.reload()
+  expect notices(tab) == 1 and open_title(tab) == "The Needle"
+  expect pearls_by_round(tab) == [1, 2, 3, 1, 2, 3] and heats_by_round(tab) == [1, 2, 3, 4, 5, 6]
+}
+
+test "what's only ignored brings no notice, and nor does an earlier save that isn't needed" {
+  attempts = `{"kelp_cup":{"seed":1,"moves":[{"heat":[0,1]},{"heat":[1,0]},{"heat":[2,99]}]}}`
+  pearls = `{"kelp_cup":99,"narrows":2,"lagoon":1}`
+  tab = open_with("\{\"attempts\":{attempts},\"pearls\":{pearls},\"tide\":2.5}")
+  tab.store(:local, save_key, "seaweed")
+  tab.reload()
+  expect notices(tab) == 0 and results(tab).size == 1 and pearls_by_round(tab) == [0, 2, 0, 0, 0, 0]
+}
+
+// Each thing that a player can do that saves.
+type Deed = race | open_round | start_over
+
+fn Deed.perform(self, tab: BrowserTab) {
+  match self {
+    :race => _ = race(tab, "Wisp Xeno")
+    :open_round => open_round(tab, "narrows")
+    :start_over => {
+      tab.click("Start over")
+      tab.click("Wash them away")
+    }
+  }
+}
+
+test "damage that comes while the page is open is reported once, each time that it comes" {
+  set_time_limit(120s)
+  whole = save_with(:sound, all_sound, all_sound)
+  tab = open_with(whole)
+  is_partial = each(true, false)
+  damaged: Text = if is_partial {
+    whole.replace(`"kelp_cup":1`, `"kelp_cup":2.5`)
+  } else {
+    "seaweed"
+  }
+
+  (is_heard, deed) = (each(true, false), each(Deed.all))
+  for _ in 0..2 {
+    tab.store(:unsent, save_key, damaged, is_heard: is_heard)
+    wait(1s)
+    expect notices(tab) == if is_heard { 1 } else { 0 }
+    deed.perform(tab)
+    expect notices(tab) == 1 and pearls_by_round(tab)[1..] == [2, 3, 1, 2, 3]
+    tab.click("Dismiss")
+    open_round(tab, "half_tide")
+    open_round(tab, "needle")
+    _ = race(tab, "Udon Vela")
+    expect notices(tab) == 0
+  }
+}
+
+test "a notice that was dismissed stays away, even if the save can't be replaced" {
+  tab = open_with("seaweed", is_from_earlier_release: each(false, true))
+  tab.set_storage_full(true)
+  tab.click(css(".toast button"))
+  _ = race(tab, "Aria Bobbin")
+  _ = race(tab, "Conga Delphi")
+  expect results(tab).size == 2 and notices(tab) == 0
+}
+
+test "the notice is in sight at each of the page's layouts, and play goes on beside it" {
+  set_time_limit(120s)
+  (width, height) = each((320, 568), (390, 800), (800, 700), (1280, 800))
+  tab = open_with("seaweed")
+  tab.resize(width, height)
+  tab.reload()
+  wait(1m)
+  notice = tab.bounding_box(css(".toast"))
+  expect notice.x >= 0.0 and notice.x + notice.width <= F64(width)
+  expect notice.y >= 0.0 and notice.y + notice.height <= F64(height)
+  expect not notice.overlaps(tab.bounding_box(css(".rounds")))
+
+  // On a phone the caption's box sticks under the notice, and its two lines take the top 39 pixels.
+  if width < 640 {
+    expect tab.bounding_box(css("#dossier")).y + 39.0 <= notice.y
+  }
+
+  expect race(tab, "Aria Xeno").size == 2
+  tab.focus(css(".token[data-name=Aria]"))
+  for _ in 1..24 {
+    tab.press("tab")
+    expect not notice.overlaps(tab.bounding_box(css(".token:focus")))
+  }
+
+  tab.scroll_by(css(".token:focus"), 0.0, 2000.0)
+  wait(1s)
+  for part in [".results button", ".results li"] {
+    expect not notice.overlaps(tab.bounding_box(css(part)))
+  }
+
+  expect tab.bounding_box(css(".toast")) == notice
+  tab.click("Dismiss")
   expect notices(tab) == 0
 }
