@@ -61,7 +61,11 @@ dialog kbd { border-color: var(--rim); color: var(--foam) }
 .primary:not(:disabled) { border-color: transparent; background: var(--mint); color: var(--deep) }
 
 @media (width < 940px) {
-  .page { gap: 4px; padding: 6px 8px 16px }
+  /* A notice lies over the foot of the window, so the page keeps clear of that while one shows. */
+  :root { --notice-room: 0px; scroll-padding-bottom: var(--notice-room) }
+  :root:has(.toast) { --notice-room: 76px }
+
+  .page { gap: 4px; padding: 6px 8px calc(16px + var(--notice-room)) }
   .board { grid-template: "brief" auto "stage" auto "chart" 1fr "results" auto / minmax(0, 1fr); gap: 8px }
   .results { contain: none }
 }

@@ -1,5 +1,6 @@
 import widgets/dialog
 import widgets/tabs
+import widgets/toasts
 import ./announcing
 import ./coaching
 import ./keys
@@ -40,6 +41,9 @@ claim never uses Logbook.record except [progress.record]
 claim never uses Logbook.start_over except [progress.start_over]
 claim never uses Storage.set except [progress.open, progress.record, progress.start_over]
 
+// The page never writes over a save without looking for damage in it.
+claim before Storage.set(_, _, _) { progress.check_for_damage called }
+
 view Page() {
   <div class="page dark" on.keydown={keys.press(event)}>
     <Scenery/>
@@ -53,6 +57,7 @@ view Page() {
       </tabs.Panel>
     </main>
     <dialog.ConfirmDialog/>
+    <toasts.ToastList/>
     if announcing.rebuttal is some(rebuttal) { <RebuttalDialog rebuttal={rebuttal}/> }
   </div>
 }

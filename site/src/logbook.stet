@@ -20,8 +20,39 @@ pub Logbook is Json
 
 pub fn Logbook.new() -> Logbook { Logbook {} }
 
+pub fn is_damaged(text: Str) -> Bool {
+  claim result == not any whole: Logbook { json.means(text, whole) }
+
+  json.try_decode<Logbook>(text) is none
+}
+
+// Reads a save, leaving out any part that's damaged. It gives none if that leaves nothing.
+pub fn read_save(text: Str) -> Logbook? {
+  claim every whole: Logbook {
+    if json.means(text, whole) { result == whole }
+  }
+
+  if json.try_decode<Logbook>(text) is some(whole) { return whole }
+  options = json.Options { allow_duplicates: true, keep_deeper_raw: true }
+  save = json.parse_with(text, options) catch _ { return none }
+  last_round = json.try_decode<Round>(save.at("last_round").json())
+  attempts = readable_members<Attempt>(save.at("attempts"))
+  pearls = readable_members<Int>(save.at("pearls"))
+  if last_round is none and attempts.is_empty() and pearls.is_empty() { return none }
+  Logbook { last_round: last_round else :kelp_cup, attempts, pearls }
+}
+
+fn readable_members<T: Json + Owned>(object: json.Node) -> Map<Text, T> {
+  var readable = Map<Text, T>()
+  for member in object.as_object() else json.no_members {
+    if json.try_decode<T>(member.value.json()) is some(value) { readable[member.name] = value }
+  }
+
+  readable
+}
+
 // A save may have been edited by hand, so a count that no win could earn is ignored. If the field's
-// type refused that count, the whole save would be unreadable, and its moves lost too.
+// type refused that count, it would be reported as damage.
 pub fn Logbook.best_pearls(self, round: Round) -> PearlCount {
   claim result == if @pearls.get(round.name) is some(saved) and 1 <= saved <= 3 { saved } else { 0 }
 

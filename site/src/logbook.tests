@@ -23,3 +23,32 @@ test "a saved count of pearls that no win could earn is ignored, and a real win 
   win_the_rock_pool(edit logbook, 9)
   expect logbook.best_pearls(:rock_pool) == 1
 }
+
+test "a logbook that's been saved is sound, and reads back as it was" (logbook: Logbook) {
+  text = json.encode(logbook)
+  expect not is_damaged(text) and read_save(text) == logbook
+}
+
+test "whatever a logbook holds, one damaged part takes nothing else with it" (
+  logbook: Logbook,
+  round: Round,
+) {
+  var save = json.parse(json.encode(logbook)).tree(), expected = copy logbook
+  junk = json.from_text("lagoon")
+  match each("last_round", "attempts", "pearls") {
+    "last_round" => {
+      expect save.put("last_round", junk)
+      expected.last_round = :kelp_cup
+    }
+    "attempts" => {
+      expect save.put_at(["attempts", round.name], junk)
+      _ = expected.attempts.swap_remove(round.name)
+    }
+    else => {
+      expect save.put_at(["pearls", round.name], junk)
+      _ = expected.pearls.swap_remove(round.name)
+    }
+  }
+
+  expect is_damaged(save.json()) and (read_save(save.json()) else Logbook()) == expected
+}

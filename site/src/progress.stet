@@ -1,18 +1,24 @@
 // The state that outlasts a reload: the round that's open, and the moves that were made in each.
-import json
 import storage
+import widgets/toasts
 import ./controls
-import ./logbook { Attempt, Logbook }
+import ./logbook { Attempt, Logbook, is_damaged, read_save }
 import ./rules/game { Game, Move }
 import ./rules/round { Round }
 
 const save_key = "heats-in-the-kelp"
 
 // Earlier releases saved in `:local`. That logbook is carried on from, until there's a newer one.
-var earlier = json.try_decode<Logbook>(Storage.get(:local, save_key) else "") else Logbook()
+var earlier = read_save(Storage.get(:local, save_key) else "") else Logbook()
 
 // Only `:unsent` outlasts a browser that's killed.
-live saved = storage.slot(save_key, @earlier, area: :unsent, on.outside_change: catch_up())
+live saved = storage.slot(
+  save_key,
+  @earlier,
+  from_text: read_save,
+  area: :unsent,
+  on.outside_change: catch_up(),
+)
 
 pub var round: Round = @saved.value.last_round
 var first_seed = new_seed()
@@ -23,6 +29,33 @@ pub live game = Game.replay(@round, @attempt.moves)
 
 // The attempt as this tab last left it, which is the one that the stage is about.
 var staged: Attempt = @attempt
+
+// The save as it was when it was last checked, so that the same damage is only reported once.
+var checked: Text? = none
+
+// The slot doesn't tell of another tab's save if it can't read any of it.
+live other_tabs = storage.watch(save_key, on.outside_change: check_for_damage())
+
+task check_on_loading { check_for_damage() }
+
+fn check_for_damage() {
+  stored = Storage.get(:unsent, save_key) else Storage.get(:local, save_key)
+  if stored == @checked { return }
+  @checked = stored
+  if stored is some(text) and is_damaged(text) {
+    toasts.show("Some saved progress couldn't be read.", kind: :warning, duration: 0s)
+  }
+}
+
+// Saving drops the damaged parts, so any that this tab hasn't heard of are reported first.
+fn change<R: Owned>(make_change: pure fn(edit Logbook) -> R) -> R {
+  check_for_damage()
+  outcome = @saved.change(make_change)
+
+  // This notes the save as sound, so that the same damage is reported if it comes again.
+  check_for_damage()
+  outcome
+}
 
 fn new_seed() -> Int { Random.below(1_000_000_000) }
 
@@ -35,20 +68,20 @@ fn catch_up() {
 
 pub fn open(next: Round) {
   @round = next
-  @saved.change(it => it.last_round = next)
+  change(it => it.last_round = next)
   @staged = @attempt
 }
 
 // Returns false if another tab turns out to have changed the attempt. The move then doesn't count.
 pub fn record(move: Move) -> Bool {
   (current, seen) = (@round, copy @attempt)
-  counts = @saved.change(it => it.record(current, seen, move))
+  counts = change(it => it.record(current, seen, move))
   if counts { @staged = @attempt }
   counts
 }
 
 pub fn start_over() {
   (current, seen, seed) = (@round, copy @attempt, new_seed())
-  @saved.change(it => it.start_over(current, seen, seed))
+  change(it => it.start_over(current, seen, seed))
   @staged = @attempt
 }

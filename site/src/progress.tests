@@ -1,3 +1,4 @@
+import json
 import test_tabs { css, open_tab, wait }
 import ./player { call_out, field, figure, open_round, pick, picked, race, results, win_the_cup }
 

@@ -127,7 +127,7 @@
   .fast-end::before { content: "↑ " }
   .slow-end { display: none }
   .scroller { flex: none; padding-top: 4px }
-  #dossier { position: sticky; bottom: 0; min-height: 3em; border-radius: 10px; background: var(--deep) }
+  #dossier { position: sticky; bottom: 0; box-sizing: content-box; min-height: 3em; padding-bottom: var(--notice-room); border-radius: 10px; background: var(--deep) }
   .water { min-width: calc(var(--rows) * 44px); min-height: 0; height: calc(var(--columns) * 66px) }
   .links g { transform: matrix(0, 1, 1, 0, 0, 0) }
   .bench { inset: 0 0 -10px var(--across) }
