@@ -1,4 +1,4 @@
-import test_tabs { css, open_tab, wait }
+import test_tabs { css, open_blank_tab, open_tab, wait }
 import ./player { badge, figure, has_link, pick, picked, race, results, ruled_out }
 
 with test_tabs
@@ -99,6 +99,20 @@ test "pointing at a swimmer lights up its chains, and says why it's out" {
   expect figure(tab, "dossier") == "{order[1]} could be anywhere from 2nd to 21st."
   tab.hover(css("h1"))
   expect tab.count(css(".ahead, .behind")) == 0
+}
+
+test "the caption says to tap a swimmer on a touch screen, and to point at one with a mouse" {
+  (has_touch_screen, verb) = each((true, "Tap"), (false, "Point at"))
+  tab = open_blank_tab()
+  if has_touch_screen { tab.add_touch_screen() }
+  tab.resize(each(390, 1280), 800)
+  tab.visit("/")
+  order = race(tab, "Aria Bobbin")
+  expect figure(tab, "dossier")
+    == "{verb} a swimmer to see who must be faster, and who must be slower."
+  token = css(".token[data-name={order[0]}]")
+  if has_touch_screen { tab.tap(token) } else { tab.hover(token) }
+  expect figure(tab, "dossier") == "{order[0]} could be anywhere from 1st to 23rd."
 }
 
 test "on a phone the page fits, and the fastest is at the top" {
