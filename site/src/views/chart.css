@@ -8,6 +8,12 @@
 .slow-end::after { content: " →" }
 
 #dossier { margin: 4px 0 0; color: var(--mist); font-size: 13px; text-align: center }
+.for-touch { display: none }
+
+@media (pointer: coarse) {
+  .for-mouse { display: none }
+  .for-touch { display: inline }
+}
 
 .scroller { display: grid; flex: 1; overflow: auto hidden; padding-block: 0 10px }
 

@@ -16,14 +16,6 @@ live is_middle = regatta.round.goal == :middle
 live roster = everyone(regatta.cast.size).sorted_by(swimmer => Int(regatta.cast[swimmer]))
 live layout = lay_out(@evidence, @roster)
 
-live caption: Text = if spotlight.swimmer is some(swimmer) {
-  wording.dossier(regatta.game, swimmer, regatta.names)
-} else if @evidence.heats.is_empty() {
-  "These are the swimmers. As they race, they'll line up to show who must be faster than whom."
-} else {
-  "Point at a swimmer to see who must be faster, and who must be slower."
-}
-
 pub view Chart() {
   <section class="chart panel" aria-label="Who must be faster than whom">
     <Legend/>
@@ -38,8 +30,22 @@ pub view Chart() {
         }
       </div>
     </div>
-    <p id="dossier">{@caption}</p>
+    <Caption/>
   </section>
+}
+
+view Caption() {
+  <p id="dossier">
+    if spotlight.swimmer is some(swimmer) {
+      {wording.dossier(regatta.game, swimmer, regatta.names)}
+    } else if @evidence.heats.is_empty() {
+      "These are the swimmers. As they race, they'll line up to show who must be faster than whom."
+    } else {
+      <span class="for-mouse">"Point at"</span>
+      <span class="for-touch">"Tap"</span>
+      " a swimmer to see who must be faster, and who must be slower."
+    }
+  </p>
 }
 
 view Legend() {
