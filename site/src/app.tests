@@ -115,6 +115,21 @@ test "the caption says to tap a swimmer on a touch screen, and to point at one w
   expect figure(tab, "dossier") == "{order[0]} could be anywhere from 1st to 23rd."
 }
 
+test "every tap singles out the swimmer who was tapped, whoever was tapped before" {
+  set_time_limit(120s)
+  tab = open_blank_tab()
+  tab.add_touch_screen()
+  tab.visit("/")
+  for name in "Aria Aria Aria Bobbin Aria Bobbin Bobbin".words() {
+    tab.tap(css(".token[data-name={name}]"))
+    wait(1s)
+    expect figure(tab, "dossier") == "{name} hasn't raced, and could finish anywhere."
+  }
+
+  tab.tap(css("h1"))
+  expect figure(tab, "dossier").starts_with("These are the swimmers.")
+}
+
 test "on a phone the page fits, and the fastest is at the top" {
   tab = open_tab("/")
   tab.resize(390, 800)
