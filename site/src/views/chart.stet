@@ -107,7 +107,11 @@ view Token(swimmer: Swimmer) {
     aria-pressed={controls.chosen.has(swimmer)}
     style.--along="{@spot.along * 100.0}%"
     style.--across="{percent_across(@layout, @spot.across)}%"
-    on.click={controls.choose(swimmer)}
+    on.click={
+      // A finger has already left by now, and a tap doesn't always move the focus.
+      spotlight.shine_on(@creature)
+      controls.choose(swimmer)
+    }
     on.pointerenter={spotlight.shine_on(@creature)}
     on.pointerleave={spotlight.leave(@creature)}
     on.focus={spotlight.shine_on(@creature)}
