@@ -2,7 +2,7 @@
 
 Two dozen mermaids, seahorses and eels want medals, but the kelp course holds only a few at once, and nobody has a clock. You pick each heat and see just its finishing order. There's no secret ranking: the Current makes up each result to be unhelpful, and never contradicts itself.
 
-Click swimmers, or type their initials, and press **Swim!** The diagram grows to show who must be faster than whom, and pointing at a swimmer says where it could still finish. When you can prove the answer, press **Name the podium**. Announce too soon, and you're shown a whole ranking that fits every heat and says that you're wrong.
+Click swimmers, or type their initials, and press **Swim!** The diagram grows to show who must be faster than whom, and pointing at a swimmer, or tapping one, says where it could still finish. When you can prove the answer, press **Name the podium**. Announce too soon, and you're shown a whole ranking that fits every heat and says that you're wrong.
 
 It's written in Stet, whose pages are experimental, and it has only been tried in Chromium. It needs Node 22.15 or later to build.
 
@@ -11,26 +11,31 @@ It's written in Stet, whose pages are experimental, and it has only been tried i
     stet test           # runs the tests, some of them in Chromium
     stet release        # writes the site to site/dist
 
-## Questions for the owner
-
-The spec doesn't settle these. Each says what's built, and then the alternative.
-
-1. **Should the Current look further ahead?** It looks one heat ahead, and uses no chance, so it can be led. The Deep Middle can be won in 8 heats against a par of 10, and Half Tide in 7 against 8. In that win of 8, another result for the seventh heat would have forced a ninth. A deeper search would be slower, and could change the pars.
-2. **Must the podium be in order?** It must, so naming the proved three before their order is proved is a false call. The three could be taken in any order instead.
-3. **May the middle rounds have 9, 15 and 23 swimmers?** Two dozen have no single middle. With all 24, they could ask for the 12th, or for the middle two.
-4. **Should an edited save be believed?** One that's edited to have three pearls, or kinder results that agree with each other, is. Checking it would mean keeping each best win's moves and asking the Current again, and pearls that were earned before that would be lost.
-5. **Should a save that can't be read be reported, or rescued in part?** One value of the wrong kind, such as 2.5 pearls or an unknown round, gives a fresh start in every round, with no message. The old text stays in the browser, but the page can't bring it back.
-
 ## How it plays
 
 - Three rounds ask for the podium of 24, in order, with 5, 4 and 3 lanes. Three more ask for the middle swimmer. Two dozen have no single middle, so those have fields of 9, 15 and 23. Any round can be opened at any time.
+- When the page loads, and whenever the open round changes, its tab is brought wholly into sight along the row. A change of round also scrolls the page up to the row. Nothing else moves the row but the player.
+- The podium must be named in order, so naming the proved three before their order is proved is a false call.
 - A heat takes from two swimmers up to the number of lanes. It can't be undone, though a round can be started over.
 - A false call costs as much as a heat. Making par without the coach earns three pearls, coming within two of it earns two, and any other win earns one.
-- Par is the number of heats that the coach needs. It isn't always the fewest possible.
+- Par is the number of heats that the coach needs. It isn't always the fewest possible, and beating it is a fair thing to aim for.
 - The Current looks one heat ahead. It tries every order that fits, and takes the one that leaves the swimmers furthest from being ruled out. Among equals, it takes the one that puts the fewest pairs in order.
-- Each round's moves and best pearls are saved in the browser, and outlast its being killed. Saved moves are replayed through the rules, and one that breaks them is ignored. So is a saved whole number of pearls that no win could earn.
+- Each round's moves and best pearls are saved in the browser, and outlast its being killed. Saved moves are replayed through the rules, and one that breaks them is ignored. So is a saved whole number of pearls that no win could earn. An edited save that keeps the rules is believed, since it cheats only its own player.
 - Tabs share one save. If another tab changes the open round, whatever is under way here is dropped, and a move that's made before the news arrives is refused at no cost. Play in another round disturbs nothing.
 - Earlier releases saved in another place. That save is carried on from and left as it is, so going back to such a release hides what has been played since.
+
+### A damaged save
+
+Damage costs only the part that's damaged, in this release's save or an earlier one's. The damaged parts are dropped at the next save.
+
+| If this can't be read | Then |
+|-|-|
+| Any of a round's attempt | That round starts afresh, and keeps its best pearls. |
+| A round's best pearls | They count as none, and the attempt is kept. |
+| The last round open | The Kelp Cup opens. |
+| The whole save, since it isn't JSON or has no sound part | The page opens an earlier release's save if there is one, and otherwise starts afresh. A page that's already open keeps what it has. |
+
+In each case a notice says that some saved progress couldn't be read, even if the damage comes while the page is open. It stays until it's dismissed, and doesn't stop play. Once a move has been saved, a reload doesn't bring it back. A first visit, a sound save, a part that's simply missing, and a move or a count that's only ignored bring no notice.
 
 ## The rules that it keeps
 
@@ -64,31 +69,34 @@ These hold for any heats. A ranking *fits* if it has the whole field with no tie
 | A win earns the pearls that are listed above, and an unfinished round earns none. | `Game.pearls` |
 | A move is added to the save, or a round started over, just when the saved attempt is the one that it was meant for. Otherwise the save is unchanged. | `Logbook` |
 | A round's best is from 0 to 3 pearls, whatever is saved. A move raises it to what replaying the attempt earns, and never lowers it. Starting over keeps it. Neither changes another round. | `Logbook` |
+| A save that can be read in full is taken just as it's written. Every other text counts as damaged. | `read_save`, `is_damaged` |
 
-Three more claims, in app.stet, cover every handler. They rest on Stet's experimental model of a page.
+Four more claims, in app.stet, cover every handler. They rest on Stet's experimental model of a page.
 
 - The page adds no heat to the logbook but one that the Current returned, and no announcement that hasn't been judged.
 - The coach only speaks if the open attempt is marked as coached, or the logbook has just taken that mark, which needs a yes in a dialog.
 - The logbook only starts a round over after a yes in a dialog, or after a game was found to be won.
+- The page never writes to storage without first calling its check for damage.
 
 ### Where the proofs stop
 
 - The Current's claims are about one heat. It isn't proved to make a whole round as long as it could be. They cover fields of up to 32, which every round is proved to have, and assume that its search, one call deep for each lane, has the stack that it needs.
-- The page's claims say which calls came first. It's only tested that those calls are about the open round and its evidence, that the yes was to the right question, and that the ranking from `refute` is shown.
+- The page's claims say which calls came first. It's only tested that those calls are about the open round and its evidence, that the yes was to the right question, that the ranking from `refute` is shown, and that the check for damage reads the right save and shows the notice.
 - Only `open`, `record` and `start_over` in progress.stet can write to storage. It's only tested that they don't replace the whole logbook.
 - No claim says what a view draws, or what the browser's storage keeps. If two tabs save within a few milliseconds, one move may be lost, and both tabs then show the other.
 
 ### Checked at run time
 
-Nothing stands in for a wrong result. A call that breaks a `require`, such as asking the Current about a swimmer who isn't in the field, panics, and the page reports it. A save that can't be read gives a fresh start, or an earlier release's save if there is one.
+Nothing stands in for a wrong result. A call that breaks a `require`, such as asking the Current about a swimmer who isn't in the field, panics, and the page reports it.
 
 ### Only tested
 
 - The coach makes par in each round, and its heats find out something new.
 - Replaying a save plays each of its moves in order, and a save survives a reload and reaches other tabs. A killed browser is only imitated, by wiping what a kill can take.
+- Damage to one part of a save costs no other part, and the notice shows just when there's damage.
 - What a tab keeps and drops when another one saves, whether or not it has heard.
 - The diagram's lines lead from each swimmer to just those who are provably slower, and no two swimmers overlap.
-- All that the page shows, what its controls do, and that the swimmer with the focus is in sight. Page tests read back the results, badges, lines, rankings and sentences. In referee.tests, each round is played to its end, and what's shown is checked against a model that shares no code with the rules.
+- All that the page shows, what its controls do, and that the open round's tab, the notice and the swimmer with the focus are in sight. Page tests read back the results, badges, lines, rankings and sentences. In referee.tests, each round is played to its end, and what's shown is checked against a model that shares no code with the rules.
 
 The proved rules have tests too. The evidence and the goals are compared with every ranking of a field of five, and the Current with every possible result on each round's own field and lanes.
 
@@ -103,4 +111,4 @@ The proved rules have tests too. The evidence and the goals are compared with ev
 | cast, logbook, wording | The creatures, the saved data and the sentences |
 | views/ | The markup, each file with its styles |
 
-The page uses Stet's look, dialogs, tabs and shortcuts. It leaves out extra/zoomable, since the diagram is made of buttons and fits itself to the window, and dragging it would fight with scrolling on a phone. It leaves out toasts and tooltips, which would cover the diagram, and has a line of text for each of those jobs. The results are a plain numbered list, with nothing for extra/data_table to sort or filter.
+The page uses Stet's look, dialogs, tabs and shortcuts, and a toast for a damaged save. It leaves out extra/zoomable, since the diagram is made of buttons and fits itself to the window, and dragging it would fight with scrolling on a phone. It leaves out tooltips, and toasts for news of the game, since they would cover the diagram, and has a line of text for each of those jobs. The results are a plain numbered list, with nothing for extra/data_table to sort or filter.
