@@ -34,7 +34,7 @@ test "after any muddle, the coach suggests a heat that finds out something new" 
   )
 }
 
-// The README puts these to the owner, so it has to change if the Current stops falling for them.
+// The README says that par can be beaten, which needs the Current to fall for heats like these.
 test "two rounds can be won in fewer heats than the coach needs" {
   half_tide: List<List<Int>> = [
     [1, 10, 12, 13],
