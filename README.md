@@ -24,6 +24,21 @@ It's written in Stet, whose pages are experimental, and it has only been tried i
 - Tabs share one save. If another tab changes the open round, whatever is under way here is dropped, and a move that's made before the news arrives is refused at no cost. Play in another round disturbs nothing.
 - Earlier releases saved in another place. That save is carried on from and left as it is, so going back to such a release hides what has been played since.
 
+### The debrief
+
+- A round whose saved attempt is won offers a **Debrief**, whichever release it was won in. It has a step for each number of heats run, from 0 to all of them, and opens at step 0.
+- Its buttons and the left and right arrow keys move a step at a time, and stop at either end. While a round's tab has the focus, those keys change the round, as they always do. Choosing a heat in the results goes to the step just before it. Closing it, by its button or Escape, shows the win again.
+- The diagram, what it says of a swimmer and "Still in it" are as they were at that step. The page names the heat that was run next and the one that the coach would have picked, and rings both in the diagram. If the answer was already proved, it says that in place of the coach's heat.
+- A step's *pace* is the heats run so far, plus those that the coach would need from there against the Current. It's the coach's, and not the best possible. A heat that raised it is marked with what it cost, and one that lowered it with what it saved. False calls are counted apart, and don't move it.
+- Paces are worked out in the background, the open step's first. One that isn't known yet is left blank, and never guessed.
+
+### Practice
+
+- **Try from here** begins a practice, with the same creatures, the heats up to that step and no false calls. It has the usual rules, controls and Current, and is labelled throughout. Leaving it returns to that step.
+- Nothing is at stake, so the coach answers without a question and marks nothing, and Start over doesn't ask first. Start over and Play again go back to where the practice began.
+- A win gives its score, with the heats that it began with, against par and against the real score. Each score counts its own false calls. It earns no pearls, and has no debrief.
+- Neither a debrief nor a practice is saved, or changes any real attempt or pearls. A reload, a change of round, or another tab's changing this round ends them. Play in another round doesn't.
+
 ### A damaged save
 
 Damage costs only the part that's damaged, in this release's save or an earlier one's. The damaged parts are dropped at the next save.
