@@ -48,6 +48,20 @@ pub fn Game.replay(round: Round, moves: [Move]) -> Game {
   game
 }
 
+// The game as it stood after its first `step` heats, with none of its other moves.
+pub fn Game.rewound(self, step: Int) -> Game {
+  require 0 <= step <= @evidence.heats.size
+  claim result.round == @round and result.evidence.heats == @evidence.heats[..step]
+  claim result.false_calls == 0 and not result.is_coached and not result.is_won()
+
+  var evidence = Evidence(@round.size)
+  for heat in @evidence.heats[..step] {
+    evidence = evidence.after(heat) else panic("it was allowed when it was run")
+  }
+
+  Game { round: @round, evidence }
+}
+
 pub fn Game.is_won(self) -> Bool {
   claim result == (@winners.size > 0)
 

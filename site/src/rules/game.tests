@@ -41,3 +41,9 @@ test "a move that breaks the rules is ignored" {
 test "any saved moves can be replayed" (round: Round, moves: List<Move>) {
   expect Game.replay(round, moves).score() <= moves.size
 }
+
+test "a rewound game has the heats up to that step, and none of the other moves" {
+  game = Game.replay(:rock_pool, [:hint, :announcement([0])] + sorting + [:announcement([4])])
+  step = each(0..=3)
+  expect game.rewound(step) == Game.replay(:rock_pool, sorting[..step])
+}
