@@ -1,4 +1,5 @@
 // The state of an announcement, from the first name to the answer.
+import ./debrief
 import ./progress
 import ./regatta
 import ./rules/goal { refute }
@@ -13,7 +14,9 @@ pub var rebuttal: Rebuttal? = none
 pub live is_open = not @steps.is_empty()
 pub live named: List<Swimmer> = @steps.filter_map(step => step)
 pub live is_ready = regatta.game.can_announce(@named)
-pub live can_begin = not @is_open and not regatta.is_racing and not regatta.game.is_won()
+
+pub live can_begin =
+  not @is_open and not regatta.is_racing and not regatta.game.is_won() and not debrief.is_open
 
 pub fn begin() {
   if not @can_begin { return }

@@ -1,6 +1,7 @@
 // What the player can do that touches both the heats and the announcement.
 import widgets/dialog
 import ./announcing
+import ./debrief
 import ./progress
 import ./regatta
 import ./rules/ranking { Swimmer }
@@ -9,13 +10,13 @@ import ./rules/round { Round }
 pub live chosen: List<Swimmer> = if announcing.is_open { announcing.named } else { regatta.picks }
 
 pub fn choose(swimmer: Swimmer) {
-  if regatta.game.is_won() { return }
+  if regatta.game.is_won() or debrief.is_open { return }
   if announcing.is_open { announcing.toggle(swimmer) } else { regatta.toggle(swimmer) }
 }
 
 pub fn go_to(round: Round) {
   if round == regatta.round { return }
-  clear_stage()
+  leave_attempt()
   progress.open(round)
 }
 
@@ -36,8 +37,14 @@ pub action start_over() {
   progress.start_over()
 }
 
+// Drops all that's about the open attempt and isn't saved.
+pub fn leave_attempt() {
+  clear_stage()
+  debrief.close()
+}
+
 // A half-made heat or announcement means nothing once the game under it has changed.
-pub fn clear_stage() {
+fn clear_stage() {
   regatta.clear_course()
   announcing.cancel()
 }

@@ -2,16 +2,23 @@
 import widgets/shortcuts
 import ./announcing
 import ./controls
+import ./debrief
 import ./regatta
 import ./rules/ranking { Swimmer, everyone }
 
-type Shortcut = choose(Swimmer) | back_out
+type Shortcut = choose(Swimmer) | back_out | step(Int)
 
 var listener = shortcuts.Listener()
 
 live commands = everyone(regatta.names.size)
     .flat_map(swimmer => commands_for(swimmer, regatta.names[swimmer]))
   + [shortcuts.Command { id: Shortcut.back_out, label: "Clear", keys: "escape" }]
+  + if debrief.is_open { step_commands } else { [] }
+
+const step_commands: List<shortcuts.Command<Shortcut>> = [
+  shortcuts.Command { id: :step(-1), label: "Previous step", keys: "left" },
+  shortcuts.Command { id: :step(1), label: "Next step", keys: "right" },
+]
 
 // An initial can be typed as a small letter or as a capital.
 fn commands_for(swimmer: Swimmer, name: Str) -> List<shortcuts.Command<Shortcut>> {
@@ -25,7 +32,7 @@ fn commands_for(swimmer: Swimmer, name: Str) -> List<shortcuts.Command<Shortcut>
 
 pub fn press(event: KeyEvent) {
   shortcut = @listener.press(event, @commands) else return
-  if event.repeat { return }
+  if event.repeat and shortcut is not :step(_) { return }
   match shortcut {
     :choose(swimmer) => {
       controls.choose(swimmer)
@@ -33,6 +40,8 @@ pub fn press(event: KeyEvent) {
       // Enter starts the heat from there, where it would otherwise press the last button again.
       Window.focus("stage")
     }
+    :step(steps) => debrief.move_by(steps)
+    :back_out if debrief.is_open => debrief.close()
     :back_out => if announcing.is_open { announcing.cancel() } else { regatta.clear_picks() }
   }
 }

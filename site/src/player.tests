@@ -1,5 +1,10 @@
-// What a player does and sees, for the page tests. It knows the swimmers only by their names.
-import test_tabs { BrowserTab, css, wait }
+// What a player does and sees, for the page tests. It knows the swimmers by their names.
+import json
+import test_tabs { BrowserTab, TabStorageArea, css, open_tab, wait }
+import ./cast { draw }
+import ./logbook { Attempt }
+import ./rules/game { Game, Move }
+import ./rules/round { Round }
 
 pub fn pick(tab: BrowserTab, names: Str) {
   for name in names.words() { tab.click(css(".token[data-name={name}]")) }
@@ -80,4 +85,32 @@ pub fn win_with_the_coach(tab: BrowserTab) {
   follow_the_coach(tab)
   left = field(tab).filter(name => not ruled_out(tab).has(name))
   call_out(tab, left.sorted_by(name => badge(tab, name, "faster")).join(" "))
+}
+
+pub const save_key = "heats-in-the-kelp"
+
+const seed = 7
+
+// Opens the page on a save that has these moves in this round, and the pearls that they earn.
+pub fn open_after(round: Round, moves: [Move], area: TabStorageArea = :unsent) -> BrowserTab {
+  attempts = Map.of([round], it => (Text(it.name), Attempt { seed, moves }))
+  pearls = Map.of([round], it => (Text(it.name), Game.replay(round, moves).pearls()))
+  tab = open_tab("/")
+  tab.store(
+    area,
+    save_key,
+    json.fill(`{"last_round": ?, "attempts": ?, "pearls": ?}`, round, attempts, pearls),
+  )
+  tab.reload()
+  tab
+}
+
+// The names that `open_after` gives to these swimmers.
+pub fn names_of(round: Round, swimmers: [Int]) -> List<Text> {
+  creatures = draw(seed, round.size)
+  swimmers.map(swimmer => creatures[swimmer].title)
+}
+
+pub fn choose_heat(tab: BrowserTab, number: Int) {
+  tab.click(css(".results li:nth-child({number}) button"))
 }

@@ -63,7 +63,7 @@ fn new_seed() -> Int { Random.below(1_000_000_000) }
 fn catch_up() {
   if @attempt == @staged { return }
   @staged = @attempt
-  controls.clear_stage()
+  controls.leave_attempt()
 }
 
 pub fn open(next: Round) {

@@ -1,5 +1,6 @@
 // The game as the page shows it, and the heat that's being picked or swum.
 import ./cast { Creature, draw }
+import ./debrief
 import ./progress
 import ./rules/current { decide }
 import ./rules/evidence { Heat }
@@ -29,7 +30,12 @@ pub live is_racing = swim.running
 
 // A result is saved as its race starts, so a reload can't dodge it, but it's not shown until the
 // finish.
-pub live game: Game = if @is_racing and @race is some(race) { race.before } else { progress.game }
+pub live game: Game = if @is_racing and @race is some(race) {
+  race.before
+} else {
+  debrief.game else progress.game
+}
+
 pub live can_race = not @is_racing and @game.can_race(@picks)
 
 // Stops any race, and leaves the course empty.

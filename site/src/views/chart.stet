@@ -2,6 +2,7 @@
 // buttons that lie over them.
 import ../announcing
 import ../controls
+import ../debrief
 import ../diagram/curve { curve }
 import ../diagram/layout { Layout, lay_out }
 import ../regatta
@@ -99,6 +100,7 @@ view Token(swimmer: Swimmer) {
     class="token plain"
     class.out={@is_out}
     class.named={announcing.named.has(swimmer) or regatta.game.winners.has(swimmer)}
+    class.ran={debrief.next_heat.has(swimmer)}
     class.ahead={spotlight.is_faster(swimmer)}
     class.behind={spotlight.is_slower(swimmer)}
     data-name={@creature.title}

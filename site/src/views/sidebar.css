@@ -21,6 +21,15 @@ li { margin: 0; padding-block: 4px; border-bottom: 1px solid var(--rim) }
 li:last-child { border: 0; color: var(--mint) }
 li::marker { color: var(--mist); font-size: 11px }
 
+/* A debrief starts from the first heat. */
+.from-top { flex-direction: column }
+.from-top ol { padding-left: 28px }
+.from-top li { padding: 0; color: var(--foam) }
+.from-top .later { color: var(--mist) }
+.from-top button { display: inline-flex; align-items: center; justify-content: space-between; gap: 6px; width: 100%; height: auto; min-height: 28px; padding: 4px; border-radius: 8px; outline-offset: -2px; cursor: pointer }
+.from-top button:hover { background: #ffffff14 }
+.from-top button[aria-current="step"] { background: #6ff0cf1f; color: var(--mint) }
+
 .penalty dd { color: var(--coral) }
 .announce { border: 1px solid var(--gold); background: #ffd1661a; color: var(--gold); font-weight: 700 }
 .announce:hover:not(:disabled) { background: #ffd16633 }

@@ -1,6 +1,7 @@
 // What the round asks for, how it's going, and the heats so far.
 import ../announcing
 import ../controls
+import ../debrief
 import ../progress
 import ../regatta
 import ../rules/goal { contenders }
@@ -32,32 +33,56 @@ pub view Brief() {
 }
 
 pub view Results() {
+  <section class="results panel">
+    if debrief.step is some(step) { <DebriefedHeats step={step}/> } else { <HeatsSoFar/> }
+  </section>
+}
+
+// All of the round's heats, each of which leads to the step just before it.
+view DebriefedHeats(step: Int) {
+  <header><h2>"Results"</h2></header>
+  <div class="scroller from-top">
+    <ol>
+      for number, heat in debrief.heats key number {
+        <li class.later={number > step}>
+          <button
+            class="plain"
+            aria-current={if number == step { "step" } else { "false" }}
+            on.click={debrief.go_to(number)}
+          >
+            <span class="finish">{wording.finish(heat, regatta.names)}</span>
+          </button>
+        </li>
+      }
+    </ol>
+  </div>
+}
+
+view HeatsSoFar() {
   live heats = regatta.game.evidence.heats
 
-  <section class="results panel">
-    <header>
-      <h2>"Results"</h2>
-      <button
-        class="ghost small"
-        disabled={progress.attempt.moves.is_empty()}
-        on.click={controls.start_over()}
-      >
-        "Start over"
-      </button>
-    </header>
-    if @heats.is_empty() {
-      <p>"There's no stopwatch. The finishing order of each heat is all that you'll ever get."</p>
-      <p>
-        "And the Current is against you. It picks whichever result helps you least, so long as it fits all the earlier ones."
-      </p>
-      <p>"Guessing won't work. Announce your answer when you can prove it."</p>
-    }
-    <div class="scroller">
-      <ol>
-        for number, heat in @heats key number {
-          <li>{wording.finish(heat, regatta.names)}</li>
-        }
-      </ol>
-    </div>
-  </section>
+  <header>
+    <h2>"Results"</h2>
+    <button
+      class="ghost small"
+      disabled={progress.attempt.moves.is_empty()}
+      on.click={controls.start_over()}
+    >
+      "Start over"
+    </button>
+  </header>
+  if @heats.is_empty() {
+    <p>"There's no stopwatch. The finishing order of each heat is all that you'll ever get."</p>
+    <p>
+      "And the Current is against you. It picks whichever result helps you least, so long as it fits all the earlier ones."
+    </p>
+    <p>"Guessing won't work. Announce your answer when you can prove it."</p>
+  }
+  <div class="scroller">
+    <ol>
+      for number, heat in @heats key number {
+        <li>{wording.finish(heat, regatta.names)}</li>
+      }
+    </ol>
+  </div>
 }

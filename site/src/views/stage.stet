@@ -2,12 +2,14 @@
 import ../announcing
 import ../coaching
 import ../controls
+import ../debrief
 import ../keys
 import ../regatta
 import ../wording
 import ./course { Course }
 import ./pearls { Pearls }
 import ./podium { Podium }
+import ./step { NextHeats, StepControls }
 
 live message: Text = if regatta.game.is_won() {
   wording.victory(regatta.game)
@@ -25,23 +27,32 @@ pub view Stage() {
   <section
     id="stage"
     class="stage panel"
-    aria-label="The course"
+    aria-label={if debrief.is_open { "Debrief" } else { "The course" }}
     tabindex="-1"
     on.keydown.enter={keys.confirm(event)}
   >
-    if regatta.game.is_won() or announcing.is_open { <Podium/> } else { <Course/> }
-    <div class="bar">
-      if regatta.game.is_won() { <Pearls count={regatta.game.pearls()}/> }
-      <p id="message" role="status">{@message}</p>
-      if announcing.is_open {
-        <AnnouncingButtons/>
-      } else if regatta.game.is_won() {
-        <VictoryButtons/>
-      } else {
-        <HeatButtons/>
-      }
-    </div>
+    if debrief.step is some(step) {
+      <NextHeats step={step}/>
+      <StepControls step={step}/>
+    } else {
+      if regatta.game.is_won() or announcing.is_open { <Podium/> } else { <Course/> }
+      <Bar/>
+    }
   </section>
+}
+
+view Bar() {
+  <div class="bar">
+    if regatta.game.is_won() { <Pearls count={regatta.game.pearls()}/> }
+    <p id="message" role="status">{@message}</p>
+    if announcing.is_open {
+      <AnnouncingButtons/>
+    } else if regatta.game.is_won() {
+      <VictoryButtons/>
+    } else {
+      <HeatButtons/>
+    }
+  </div>
 }
 
 view HeatButtons() {
@@ -64,6 +75,7 @@ view AnnouncingButtons() {
 }
 
 view VictoryButtons() {
+  <button class="ghost" on.click={debrief.open()}>"Debrief"</button>
   <button class="ghost" on.click={controls.start_over()}>"Play again"</button>
   if regatta.round.next() is some(next) {
     <button class="primary" on.click={controls.go_to(next)}>"Next round"</button>
