@@ -1,10 +1,17 @@
 // Looking back over a won round, a heat at a time. Nothing here is saved.
+import worker
 import ./progress
+import ./rules/coach { suggest }
 import ./rules/evidence { Heat }
 import ./rules/game { Game }
+import ./rules/pace { pace_of }
+import ./rules/ranking { Swimmer }
 
 // The number of heats that had been run at the step that's shown. It's none outside a debrief.
 pub var step: Int? = none
+
+// There's one for each step, which is none until it has been worked out.
+pub var paces: List<Int?> = []
 
 pub live is_open = @step is not none
 pub live heats: List<Heat> = progress.game.evidence.heats
@@ -15,8 +22,40 @@ pub live game: Game? = @step.map(step => progress.game.rewound(step))
 // The heat that was run next, if there was one.
 pub live next_heat: Heat = if @step is some(step) { @heats.get(step) else [] } else { [] }
 
+// This is empty if the answer was already proved.
+pub live coach_heat: List<Swimmer> = if @game is some(game) {
+  suggest(game.evidence, game.round) else []
+} else {
+  []
+}
+
+// A long round's paces take many seconds, so they're found off the page's thread.
+task find_paces {
+  run while @is_open
+
+  won = copy progress.game
+  while most_wanted() is some(step) {
+    found = await worker.run(() => pace_of(won.rewound(step).evidence, won.round))
+
+    // If the worker can't be loaded, the page does the work itself, with pauses to answer in.
+    if found is none { await sleep(100ms) }
+    @paces[step] = found else pace_of(won.rewound(step).evidence, won.round)
+  }
+}
+
+// The first step with no pace yet, from the one that's shown onward, and then from the start.
+fn most_wanted() -> Int? {
+  from = try @step
+  @paces[from..].find(none).map(offset => from + offset) else @paces.find(none)
+}
+
+// How much the heat after this step raised the pace, once that's known.
+pub fn cost_after(step: Int) -> Int? { (try try @paces.get(step + 1)) - (try @paces[step]) }
+
 pub fn open() {
-  if progress.game.is_won() { @step = 0 }
+  if not progress.game.is_won() or @is_open { return }
+  @step = 0
+  @paces = List.filled(@heats.size + 1, none)
 }
 
 pub fn close() { @step = none }

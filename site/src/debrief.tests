@@ -1,17 +1,18 @@
 import test_tabs { BrowserTab, css, open_tab, wait }
 import ./player {
   call_out, choose_heat, field, figure, names_of, open_after, open_round, pick, picked, race,
-  results, save_key,
+  results, save_key, win_with_the_coach,
 }
 import ./rules/game { Move }
 import ./rules/round { Round }
-import ./rules/wins { slow_narrows }
+import ./rules/wins { quick_half_tide, slow_narrows, won_by_coach }
 
 with test_tabs
 
 fn open_debrief(round: Round, moves: [Move]) -> BrowserTab {
   tab = open_after(round, moves)
   tab.click("Debrief")
+  wait(1s)
   tab
 }
 
@@ -134,4 +135,97 @@ test "another tab's play ends a debrief only if it's in this round" {
   other.click("Play again")
   wait(1s)
   expect figure(tab, "step") == "" and results(tab).is_empty() and not tab.is_visible("Debrief")
+}
+
+fn shown_paces(tab: BrowserTab) -> Text { at_each_step(tab, () => figure(tab, "pace")).join(" ") }
+
+// Each marked heat's number and its mark, as in "5 cost 1".
+fn marks(tab: BrowserTab) -> List<Text> {
+  var marked = List<Text>()
+  for number in 1..=tab.count(css(".results li")) {
+    for mark in tab.texts(css(".results li:nth-child({number}) .cost")) {
+      marked.push("{number} {mark}")
+    }
+  }
+
+  marked
+}
+
+test "after following the coach, every pace is par and every heat is the coach's" {
+  set_time_limit(120s)
+  round = each(Round.all)
+  tab = open_debrief(round, [:hint] + won_by_coach(round))
+  expect marks(tab).is_empty()
+  steps = at_each_step(tab, () => {
+    ran = tab.texts(css("#ran-next .name")).sorted()
+    expect tab.texts(css("#coach-next .name")).sorted() == ran
+    expect tab.texts(css(".token.advised .name")) == ran
+    (figure(tab, "pace"), ran.is_empty())
+  })
+
+  expect steps == List.filled_by(round.par + 1, step => ("{round.par}", step == round.par))
+}
+
+test "two heats in The Narrows cost one each, and the coach would have left out the leader" {
+  tab = open_debrief(:narrows, slow_narrows)
+  expect shown_paces(tab) == "10 10 10 10 10 11 11 11 12 12 12 12 12"
+  expect marks(tab) == ["5 cost 1", "8 cost 1"]
+  choose_heat(tab, 5)
+  advised = names_of(:narrows, [13, 14, 15, 16])
+  expect tab.texts(css("#coach-next .name")) == advised
+  expect tab.texts(css(".token.advised .name")) == advised.sorted()
+  expect tab.texts(css("#ran-next .cost")) == ["cost 1"]
+}
+
+test "a heat in Half Tide saves one" {
+  tab = open_debrief(:half_tide, quick_half_tide)
+  expect shown_paces(tab) == "8 8 8 8 7 7 7 7" and marks(tab) == ["4 saved 1"]
+}
+
+// It has a false call, the coach's seven heats, and then the first of them again.
+fn overrun_cup() -> List<Move> {
+  coached = won_by_coach(:kelp_cup)
+  [:announcement([0, 1, 2]), :hint] + coached[..7] + [coached[0], coached[7]]
+}
+
+test "a heat that's run after the answer was proved costs one, and a false call is no step" {
+  tab = open_debrief(:kelp_cup, overrun_cup())
+  is_proved = at_each_step(tab, () => tab.is_visible("The answer was already proved."))
+  expect is_proved == List.filled_by(9, step => step >= 7)
+  expect tab.count(css(".token.advised")) == 0
+  choose_heat(tab, 1)
+  expect shown_paces(tab) == "7 7 7 7 7 7 7 7 8" and marks(tab) == ["8 cost 1"]
+}
+
+test "one round's paces never show in another's debrief" {
+  tab = open_debrief(:narrows, slow_narrows)
+  open_round(tab, "rock_pool")
+  win_with_the_coach(tab)
+  open_round(tab, "narrows")
+  tab.click("Debrief")
+  wait(each(0ms, 5ms, 25ms, 1s))
+  open_round(tab, "rock_pool")
+  always(
+    () => figure(tab, "pace") is "" | "…" | "4" and marks(tab).is_empty(),
+    () => {
+      tab.click("Debrief")
+      wait(1s)
+      expect shown_paces(tab) == "4 4 4 4 4"
+    },
+  )
+}
+
+test "after 300 heats in The Deep Middle, the open step's pace comes first and the rest fill in" {
+  set_time_limit(120s)
+  coached = won_by_coach(:deep_middle)
+  tab = open_after(:deep_middle, coached[..7] + List.filled(290, coached[0]) + coached[7..])
+  tab.click("Debrief")
+  choose_heat(tab, 200)
+  expect figure(tab, "step") == "Step 199 of 300" and figure(tab, "pace") == "…"
+  wait(50ms)
+  expect figure(tab, "pace") == "202" and 0 < tab.count(css(".results .cost")) < 10
+  tab.press("left")
+  expect figure(tab, "step") == "Step 198 of 300"
+  wait(10s)
+  expect marks(tab) == List.filled_by(290, at => "{at + 8} cost 1")
 }

@@ -120,6 +120,8 @@
 .token[aria-pressed="true"] .name { background: var(--mint); color: var(--deep); text-shadow: none }
 .token.ran .disc { background: #14756f; box-shadow: 0 0 0 3px var(--mint) }
 .token.ran .name { background: var(--mint); color: var(--deep); text-shadow: none }
+.token.advised .disc { outline: 2.5px dashed var(--gold); outline-offset: 4px }
+.token.advised:not(.ran) .name { background: var(--deep); color: var(--gold) }
 .token.named .disc { background: #6d6a3a; box-shadow: 0 0 0 3px var(--gold), 0 0 16px var(--gold) }
 .token.named .name { background: var(--gold); color: var(--deep); text-shadow: none }
 

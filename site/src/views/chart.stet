@@ -101,6 +101,7 @@ view Token(swimmer: Swimmer) {
     class.out={@is_out}
     class.named={announcing.named.has(swimmer) or regatta.game.winners.has(swimmer)}
     class.ran={debrief.next_heat.has(swimmer)}
+    class.advised={debrief.coach_heat.has(swimmer)}
     class.ahead={spotlight.is_faster(swimmer)}
     class.behind={spotlight.is_slower(swimmer)}
     data-name={@creature.title}

@@ -6,6 +6,7 @@ import ../progress
 import ../regatta
 import ../rules/goal { contenders }
 import ../wording
+import ./cost { Cost }
 
 pub view Brief() {
   live round = regatta.round
@@ -51,6 +52,7 @@ view DebriefedHeats(step: Int) {
             on.click={debrief.go_to(number)}
           >
             <span class="finish">{wording.finish(heat, regatta.names)}</span>
+            <Cost step={number}/>
           </button>
         </li>
       }

@@ -18,6 +18,7 @@ li { display: flex; flex-direction: column; align-items: center; margin: 0 }
 /* These are the key to the rings in the diagram. */
 .ring { flex: none; width: 16px; height: 16px; border-radius: 50% }
 .ring.ran { border: 3px solid var(--mint) }
+.ring.advised { border: 2px dashed var(--gold) }
 
 .step-controls { display: flex; align-items: center; gap: 8px; min-height: 52px; padding: 6px 12px }
 .stepper { display: flex; align-items: center; gap: 8px; margin-right: auto }

@@ -3,6 +3,7 @@ import icons { Icon }
 import ../debrief
 import ../regatta
 import ../rules/ranking { Swimmer }
+import ./cost { Cost }
 import ./portrait { Portrait }
 
 pub view NextHeats(step: Int) {
@@ -11,8 +12,16 @@ pub view NextHeats(step: Int) {
       if debrief.next_heat.is_empty() {
         <p>"You ran no more heats, and named the {regatta.round.goal.name}."</p>
       } else {
-        <p><span class="ring ran"></span>"You ran next, as heat {step + 1}"</p>
+        <p><span class="ring ran"></span>"You ran next, as heat {step + 1}"<Cost step={step}/></p>
         <Lineup swimmers={debrief.next_heat}/>
+      }
+    </div>
+    <div id="coach-next" class="next-heat">
+      if debrief.coach_heat.is_empty() {
+        <p>"The answer was already proved."</p>
+      } else {
+        <p><span class="ring advised"></span>"The coach would have picked"</p>
+        <Lineup swimmers={debrief.coach_heat}/>
       }
     </div>
   </div>
@@ -42,6 +51,10 @@ pub view StepControls(step: Int) {
       </button>
       <p role="status">
         <b id="step">"Step {step} of {debrief.heats.size}"</b>
+        " · Pace "
+        <b id="pace">
+          if debrief.paces[step] is some(pace) { "{pace}" } else { "…" }
+        </b>
       </p>
       <button
         class="icon"
