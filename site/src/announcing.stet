@@ -1,5 +1,4 @@
 // The state of an announcement, from the first name to the answer.
-import ./debrief
 import ./progress
 import ./regatta
 import ./rules/goal { refute }
@@ -15,8 +14,7 @@ pub live is_open = not @steps.is_empty()
 pub live named: List<Swimmer> = @steps.filter_map(step => step)
 pub live is_ready = regatta.game.can_announce(@named)
 
-pub live can_begin =
-  not @is_open and not regatta.is_racing and not regatta.game.is_won() and not debrief.is_open
+pub live can_begin = not @is_open and not regatta.is_racing and not regatta.game.is_won()
 
 pub fn begin() {
   if not @can_begin { return }

@@ -106,6 +106,7 @@ test "nothing can be picked, raced or washed away in a debrief" {
   for key in "c d enter".words() { tab.press(key) }
   wait(3s)
   expect picked(tab).is_empty() and figure(tab, "step") == "Step 0 of 12"
+  expect not tab.is_visible("Name the podium")
   expect not tab.is_visible("Start over") and tab.stored(:unsent, save_key) == saved
 }
 
@@ -195,6 +196,28 @@ test "a heat that's run after the answer was proved costs one, and a false call 
   expect tab.count(css(".token.advised")) == 0
   choose_heat(tab, 1)
   expect shown_paces(tab) == "7 7 7 7 7 7 7 7 8" and marks(tab) == ["8 cost 1"]
+  expect figure(tab, "debrief-calls") == "You made 1 false call, which the pace leaves out."
+}
+
+fn drawn(tab: BrowserTab, part: Str) -> Text {
+  tab.attribute(css(".pace-chart .{part}"), "d") else ""
+}
+
+test "the chart draws each pace against par, and marks the step" {
+  tab = open_debrief(:kelp_cup, overrun_cup())
+  choose_heat(tab, 3)
+  expect drawn(tab, "line")
+    == "M0 100L12.5 100L25 100L37.5 100L50 100L62.5 100L75 100L87.5 100L100 50"
+  expect drawn(tab, "par") == "M0 100H100" and drawn(tab, "dot") == "M25 100h0"
+  expect tab.texts(css(".tick")) == ["Par 7", "9"]
+}
+
+test "the chart has room under par, and says whose pace it is" {
+  tab = open_debrief(:half_tide, quick_half_tide)
+  expect drawn(tab, "par").starts_with("M0 66.6") and drawn(tab, "line").ends_with("L100 100")
+  expect tab.texts(css(".tick")) == ["Par 8", "10", "7"]
+  expect tab.has_text(css("figcaption"), "It's the coach's, and not the best possible.")
+  expect figure(tab, "debrief-calls") == "You made no false calls."
 }
 
 test "one round's paces never show in another's debrief" {
@@ -224,6 +247,7 @@ test "after 300 heats in The Deep Middle, the open step's pace comes first and t
   expect figure(tab, "step") == "Step 199 of 300" and figure(tab, "pace") == "…"
   wait(50ms)
   expect figure(tab, "pace") == "202" and 0 < tab.count(css(".results .cost")) < 10
+  expect drawn(tab, "line").count("M") == 2
   tab.press("left")
   expect figure(tab, "step") == "Step 198 of 300"
   wait(10s)

@@ -7,13 +7,14 @@ import ../regatta
 import ../rules/goal { contenders }
 import ../wording
 import ./cost { Cost }
+import ./pace { PaceChart }
 
 pub view Brief() {
   live round = regatta.round
 
   <section class="brief panel">
     <h2>{@round.title}</h2>
-    <p>{wording.mission(@round)}</p>
+    if not debrief.is_open { <p>{wording.mission(@round)}</p> }
     <dl>
       <div><dt>"Heats"</dt><dd id="heats">"{regatta.game.evidence.heats.size}"</dd></div>
       if regatta.game.false_calls > 0 {
@@ -27,9 +28,13 @@ pub view Brief() {
         <dd id="contenders">"{contenders(regatta.game.evidence, @round.goal).size}"</dd>
       </div>
     </dl>
-    <button class="announce" disabled={not announcing.can_begin} on.click={announcing.begin()}>
-      "Name the {@round.goal.name}"
-    </button>
+    if debrief.step is some(step) {
+      <PaceChart step={step}/>
+    } else {
+      <button class="announce" disabled={not announcing.can_begin} on.click={announcing.begin()}>
+        "Name the {@round.goal.name}"
+      </button>
+    }
   </section>
 }
 
