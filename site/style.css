@@ -13,6 +13,7 @@
   --sky: #7cc4ff;
   --coral: #ff9485;
   --mint: #6ff0cf;
+  --lilac: #d3b8ff;
 }
 
 html { background: #041c2c }

@@ -1,5 +1,4 @@
 // The state of an announcement, from the first name to the answer.
-import ./progress
 import ./regatta
 import ./rules/goal { refute }
 import ./rules/ranking { Ranking, Swimmer }
@@ -41,7 +40,7 @@ pub fn announce() {
   if not @is_ready { return }
   called = copy @named
   answer = refute(regatta.game.evidence, regatta.round.goal, called)
-  if not progress.record(:announcement(called)) { return }
+  if not regatta.record(:announcement(called)) { return }
   @rebuttal = answer.map(ranking => Rebuttal { named: called, ranking })
   @steps = []
 }

@@ -13,7 +13,8 @@ fn was_asked() -> Bool {
 pub action ask() {
   skip if running
 
-  if not was_asked() {
+  // A practice is of a round that's already won, so there the coach can give nothing away.
+  if not was_asked() and not progress.is_won() {
     is_sure = await dialog.confirm(
       "Ask the coach?",
       detail: "The coach will pick a heat whenever you ask, but this attempt will earn two pearls at most.",
@@ -23,7 +24,7 @@ pub action ask() {
     if not is_sure or not progress.record(:hint) { return }
   }
 
-  if suggest(progress.game.evidence, progress.round) is some(lineup) {
+  if suggest(regatta.latest.evidence, progress.round) is some(lineup) {
     regatta.propose(lineup, "The coach would race these.")
   } else {
     regatta.propose(

@@ -2,6 +2,7 @@
 import widgets/dialog
 import ./announcing
 import ./debrief
+import ./practice
 import ./progress
 import ./regatta
 import ./rules/ranking { Swimmer }
@@ -10,7 +11,7 @@ import ./rules/round { Round }
 pub live chosen: List<Swimmer> = if announcing.is_open { announcing.named } else { regatta.picks }
 
 pub fn choose(swimmer: Swimmer) {
-  if regatta.game.is_won() or debrief.is_open { return }
+  if regatta.game.is_won() or debrief.is_shown { return }
   if announcing.is_open { announcing.toggle(swimmer) } else { regatta.toggle(swimmer) }
 }
 
@@ -22,6 +23,11 @@ pub fn go_to(round: Round) {
 
 pub action start_over() {
   skip if running
+
+  if practice.is_on {
+    begin_practice()
+    return
+  }
 
   if not progress.game.is_won() {
     is_sure = await dialog.confirm(
@@ -37,9 +43,19 @@ pub action start_over() {
   progress.start_over()
 }
 
+pub fn begin_practice() {
+  clear_stage()
+  practice.begin()
+}
+
+pub fn leave_practice() {
+  clear_stage()
+  practice.end()
+}
+
 // Drops all that's about the open attempt and isn't saved.
 pub fn leave_attempt() {
-  clear_stage()
+  leave_practice()
   debrief.close()
 }
 

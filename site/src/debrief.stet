@@ -1,5 +1,6 @@
 // Looking back over a won round, a heat at a time. Nothing here is saved.
 import worker
+import ./practice
 import ./progress
 import ./rules/coach { suggest }
 import ./rules/evidence { Heat }
@@ -13,17 +14,21 @@ pub var step: Int? = none
 // There's one for each step, which is none until it has been worked out.
 pub var paces: List<Int?> = []
 
-pub live is_open = @step is not none
+live is_open = @step is not none
+
+// A practice hides the debrief that it came from.
+pub live shown_step: Int? = if practice.is_on { none } else { @step }
+pub live is_shown = @shown_step is not none
 pub live heats: List<Heat> = progress.game.evidence.heats
 
 // The game as it stood at the step.
 pub live game: Game? = @step.map(step => progress.game.rewound(step))
 
 // The heat that was run next, if there was one.
-pub live next_heat: Heat = if @step is some(step) { @heats.get(step) else [] } else { [] }
+pub live next_heat: Heat = if @shown_step is some(step) { @heats.get(step) else [] } else { [] }
 
 // This is empty if the answer was already proved.
-pub live coach_heat: List<Swimmer> = if @game is some(game) {
+pub live coach_heat: List<Swimmer> = if @is_shown and @game is some(game) {
   suggest(game.evidence, game.round) else []
 } else {
   []
@@ -53,7 +58,7 @@ fn most_wanted() -> Int? {
 pub fn cost_after(step: Int) -> Int? { (try try @paces.get(step + 1)) - (try @paces[step]) }
 
 pub fn open() {
-  if not progress.game.is_won() or @is_open { return }
+  if not progress.is_won() or @is_open { return }
   @step = 0
   @paces = List.filled(@heats.size + 1, none)
 }
@@ -61,7 +66,7 @@ pub fn open() {
 pub fn close() { @step = none }
 
 pub fn go_to(target: Int) {
-  if @is_open and 0 <= target <= @heats.size { @step = target }
+  if @is_shown and 0 <= target <= @heats.size { @step = target }
 }
 
 pub fn move_by(steps: Int) {

@@ -13,7 +13,7 @@ var listener = shortcuts.Listener()
 live commands = everyone(regatta.names.size)
     .flat_map(swimmer => commands_for(swimmer, regatta.names[swimmer]))
   + [shortcuts.Command { id: Shortcut.back_out, label: "Clear", keys: "escape" }]
-  + if debrief.is_open { step_commands } else { [] }
+  + if debrief.is_shown { step_commands } else { [] }
 
 const step_commands: List<shortcuts.Command<Shortcut>> = [
   shortcuts.Command { id: :step(-1), label: "Previous step", keys: "left" },
@@ -41,7 +41,7 @@ pub fn press(event: KeyEvent) {
       Window.focus("stage")
     }
     :step(steps) => debrief.move_by(steps)
-    :back_out if debrief.is_open => debrief.close()
+    :back_out if debrief.is_shown => debrief.close()
     :back_out => if announcing.is_open { announcing.cancel() } else { regatta.clear_picks() }
   }
 }

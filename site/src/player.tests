@@ -83,6 +83,10 @@ pub fn win_the_cup(tab: BrowserTab) -> List<Text> {
 // Wins the open round at par with the coach, for two pearls.
 pub fn win_with_the_coach(tab: BrowserTab) {
   follow_the_coach(tab)
+  announce_those_left(tab)
+}
+
+pub fn announce_those_left(tab: BrowserTab) {
   left = field(tab).filter(name => not ruled_out(tab).has(name))
   call_out(tab, left.sorted_by(name => badge(tab, name, "faster")).join(" "))
 }

@@ -57,6 +57,12 @@ fn change<R: Owned>(make_change: pure fn(edit Logbook) -> R) -> R {
   outcome
 }
 
+pub fn is_won() -> Bool {
+  claim result == @game.is_won()
+
+  @game.is_won()
+}
+
 fn new_seed() -> Int { Random.below(1_000_000_000) }
 
 // Another tab has saved. What's under way here is only out of date if it was in the open round.

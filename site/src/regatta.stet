@@ -1,10 +1,11 @@
 // The game as the page shows it, and the heat that's being picked or swum.
 import ./cast { Creature, draw }
 import ./debrief
+import ./practice
 import ./progress
 import ./rules/current { decide }
 import ./rules/evidence { Heat }
-import ./rules/game { Game }
+import ./rules/game { Game, Move }
 import ./rules/ranking { Swimmer }
 import ./rules/round { Round }
 import ./wording
@@ -28,15 +29,21 @@ pub live cast: List<Creature> = draw(progress.attempt.seed, @round.size)
 pub live names: List<Text> = @cast.map(creature => creature.title)
 pub live is_racing = swim.running
 
+// The game that's on the stage, with the result of any race that's under way.
+pub live latest: Game = practice.game else (debrief.game else progress.game)
+
 // A result is saved as its race starts, so a reload can't dodge it, but it's not shown until the
 // finish.
-pub live game: Game = if @is_racing and @race is some(race) {
-  race.before
-} else {
-  debrief.game else progress.game
-}
+pub live game: Game = if @is_racing and @race is some(race) { race.before } else { @latest }
 
 pub live can_race = not @is_racing and @game.can_race(@picks)
+
+// Makes a move in the practice, or else in the real attempt. Returns false if it doesn't count.
+pub fn record(move: Move) -> Bool {
+  if not practice.is_on { return progress.record(move) }
+  practice.play(move)
+  true
+}
 
 // Stops any race, and leaves the course empty.
 pub fn clear_course() {
@@ -71,14 +78,14 @@ fn set_picks(take swimmers: List<Swimmer>) {
 pub action swim() {
   skip if running
 
-  before = copy progress.game
+  before = copy @latest
   if not before.can_race(@picks) { return }
   heat = decide(before.evidence, @round.goal, @picks)
-  if not progress.record(:heat(heat)) { return }
+  if not record(:heat(heat)) { return }
   @race = Race { lanes: @picks, heat, before }
   @picks = []
   if not Window.matches_media("(prefers-reduced-motion: reduce)") { await sleep(race_time) }
-  @notice = wording.commentary(before, progress.game.evidence, @names)
+  @notice = wording.commentary(before, @latest.evidence, @names)
 
   // The player may have begun to pick the next heat already.
   if not @picks.is_empty() { @race = none }

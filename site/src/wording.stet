@@ -104,6 +104,23 @@ pub fn objection(game: Game, named: [Swimmer], ranking: Ranking, names: [Text]) 
 }
 
 pub fn victory(game: Game) -> Text {
+  "Proved in {tally(game)}. That's {against_par(game)}{if game.is_coached { ", with coaching" } else { "" }}."
+}
+
+pub fn practice_victory(practice: Game, real: Game) -> Text {
+  over = practice.score() - real.score()
+  against_real = if over == 0 {
+    "the same as"
+  } else if over < 0 {
+    "{-over} better than"
+  } else {
+    "{over} worse than"
+  }
+
+  "Practice won in {tally(practice)}. That's {against_par(practice)}, and {against_real} your real score of {real.score()}."
+}
+
+fn tally(game: Game) -> Text {
   heats = game.evidence.heats.size.with_noun("heat", "heats")
   calls = if game.false_calls == 0 {
     ""
@@ -111,16 +128,12 @@ pub fn victory(game: Game) -> Text {
     " and {game.false_calls.with_noun("false call", "false calls")}"
   }
 
-  over = game.score() - game.round.par
-  against_par = if over == 0 {
-    "par"
-  } else if over < 0 {
-    "{-over} under par"
-  } else {
-    "{over} over par"
-  }
+  "{heats}{calls}"
+}
 
-  "Proved in {heats}{calls}. That's {against_par}{if game.is_coached { ", with coaching" } else { "" }}."
+fn against_par(game: Game) -> Text {
+  over = game.score() - game.round.par
+  if over == 0 { "par" } else if over < 0 { "{-over} under par" } else { "{over} over par" }
 }
 
 // Says where a swimmer could finish, and why it's ruled out if it is.

@@ -51,3 +51,14 @@ test "a dossier gives a swimmer's span, or those who rule it out" {
   expect dossier(game, 1, names)
     == "Bo is out of the middle: Cy, Di, Ed, Flo and Gus must be slower."
 }
+
+test "a practice's score is set against the real one, and each counts its own false calls" {
+  heats: List<Move> = [:heat([0, 1, 2, 3]), :heat([3, 4, 5, 6]), :heat([6, 7, 8])]
+  clean = Game.replay(:rock_pool, heats)
+  slipped = Game.replay(:rock_pool, heats + [:announcement([0]), :announcement([1])])
+  expect practice_victory(clean, slipped)
+    == "Practice won in 3 heats. That's 1 under par, and 2 better than your real score of 5."
+  expect practice_victory(slipped, clean)
+    == "Practice won in 3 heats and 2 false calls. That's 1 over par, and 2 worse than your real score of 3."
+  expect practice_victory(clean, clean).ends_with("and the same as your real score of 3.")
+}

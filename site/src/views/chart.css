@@ -110,6 +110,7 @@
 .token.out :global(.portrait) { filter: grayscale(0.85); opacity: 0.45 }
 .token.out .count { background: #27505f; color: #c3dbe1 }
 
+.token.ran .disc { background: #14756f; box-shadow: 0 0 0 3px var(--mint) }
 .token.ahead .disc { box-shadow: 0 0 0 3px var(--coral) }
 .token.behind .disc { box-shadow: 0 0 0 3px var(--sky) }
 
@@ -118,7 +119,6 @@
 .token[aria-pressed="true"] { --fins: running }
 .token[aria-pressed="true"] .disc { background: #14756f; box-shadow: 0 0 0 3px var(--mint), 0 0 16px var(--mint) }
 .token[aria-pressed="true"] .name { background: var(--mint); color: var(--deep); text-shadow: none }
-.token.ran .disc { background: #14756f; box-shadow: 0 0 0 3px var(--mint) }
 .token.ran .name { background: var(--mint); color: var(--deep); text-shadow: none }
 .token.advised .disc { outline: 2.5px dashed var(--gold); outline-offset: 4px }
 .token.advised:not(.ran) .name { background: var(--deep); color: var(--gold) }

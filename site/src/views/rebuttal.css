@@ -1,5 +1,6 @@
 .rebuttal { width: min(820px, 100vw - 16px); max-width: none }
 h2 { color: var(--coral) }
+.practice-tag { float: right; padding: 2px 10px; border-radius: 10px; background: var(--lilac); color: var(--deep); font-size: 14px; font-weight: 700 }
 #objection { margin: 4px 0 0; color: var(--foam); font-size: 16px }
 
 .ranking {

@@ -2,6 +2,7 @@
 import ../announcing
 import ../controls
 import ../debrief
+import ../practice
 import ../progress
 import ../regatta
 import ../rules/goal { contenders }
@@ -14,7 +15,7 @@ pub view Brief() {
 
   <section class="brief panel">
     <h2>{@round.title}</h2>
-    if not debrief.is_open { <p>{wording.mission(@round)}</p> }
+    if not debrief.is_shown { <p>{wording.mission(@round)}</p> }
     <dl>
       <div><dt>"Heats"</dt><dd id="heats">"{regatta.game.evidence.heats.size}"</dd></div>
       if regatta.game.false_calls > 0 {
@@ -28,7 +29,7 @@ pub view Brief() {
         <dd id="contenders">"{contenders(regatta.game.evidence, @round.goal).size}"</dd>
       </div>
     </dl>
-    if debrief.step is some(step) {
+    if debrief.shown_step is some(step) {
       <PaceChart step={step}/>
     } else {
       <button class="announce" disabled={not announcing.can_begin} on.click={announcing.begin()}>
@@ -40,7 +41,7 @@ pub view Brief() {
 
 pub view Results() {
   <section class="results panel">
-    if debrief.step is some(step) { <DebriefedHeats step={step}/> } else { <HeatsSoFar/> }
+    if debrief.shown_step is some(step) { <DebriefedHeats step={step}/> } else { <HeatsSoFar/> }
   </section>
 }
 
@@ -72,7 +73,9 @@ view HeatsSoFar() {
     <h2>"Results"</h2>
     <button
       class="ghost small"
-      disabled={progress.attempt.moves.is_empty()}
+      disabled={
+        if practice.is_on { not practice.has_moves } else { progress.attempt.moves.is_empty() }
+      }
       on.click={controls.start_over()}
     >
       "Start over"

@@ -6,7 +6,14 @@
 .bar .golden:not(:disabled) { background: var(--gold) }
 .stage:focus-visible { outline: none }
 
+.stage.practice { border-color: var(--lilac) }
+.practice-label { display: flex; align-items: center; justify-content: space-between; gap: 8px; padding: 3px 12px 3px 16px; background: var(--lilac); color: var(--deep) }
+.practice-label p { margin: 0; font-size: 14px }
+.practice-label button { flex: none; min-height: 32px; border: 0; background: var(--deep); color: var(--foam); outline-color: var(--deep); outline-offset: 1px }
+
 @media (width < 640px) {
+  .practice-label { padding-inline: 10px }
+  .aside { display: none }
   .stage { --course-height: 128px }
   .bar { --pearl: 14px; flex-wrap: wrap; justify-content: end; gap: 2px 6px; padding: 6px 10px }
   .bar button { min-height: 38px }

@@ -4,6 +4,8 @@ import ../coaching
 import ../controls
 import ../debrief
 import ../keys
+import ../practice
+import ../progress
 import ../regatta
 import ../wording
 import ./course { Course }
@@ -11,7 +13,9 @@ import ./pearls { Pearls }
 import ./podium { Podium }
 import ./step { NextHeats, StepControls }
 
-live message: Text = if regatta.game.is_won() {
+live message: Text = if regatta.game.is_won() and practice.is_on {
+  wording.practice_victory(regatta.game, progress.game)
+} else if regatta.game.is_won() {
   wording.victory(regatta.game)
 } else if announcing.is_open {
   wording.announcing_prompt(regatta.round, announcing.steps)
@@ -27,31 +31,48 @@ pub view Stage() {
   <section
     id="stage"
     class="stage panel"
-    aria-label={if debrief.is_open { "Debrief" } else { "The course" }}
+    class.practice={practice.is_on}
+    aria-label={if debrief.is_shown { "Debrief" } else { "The course" }}
     tabindex="-1"
     on.keydown.enter={keys.confirm(event)}
   >
-    if debrief.step is some(step) {
+    if debrief.shown_step is some(step) {
       <NextHeats step={step}/>
       <StepControls step={step}/>
     } else {
       if regatta.game.is_won() or announcing.is_open { <Podium/> } else { <Course/> }
       <Bar/>
+      if practice.is_on { <PracticeLabel/> }
     }
   </section>
 }
 
 view Bar() {
   <div class="bar">
-    if regatta.game.is_won() { <Pearls count={regatta.game.pearls()}/> }
+    if regatta.game.is_won() and not practice.is_on { <Pearls count={regatta.game.pearls()}/> }
     <p id="message" role="status">{@message}</p>
     if announcing.is_open {
       <AnnouncingButtons/>
+    } else if regatta.game.is_won() and practice.is_on {
+      <button class="primary" on.click={controls.start_over()}>"Play again"</button>
     } else if regatta.game.is_won() {
       <VictoryButtons/>
     } else {
       <HeatButtons/>
     }
+  </div>
+}
+
+view PracticeLabel() {
+  step = debrief.step else return
+
+  <div class="practice-label">
+    <p id="practice">
+      <b>"Practice"</b>
+      " from step {step}"
+      <span class="aside">". It isn't saved, and earns no pearls."</span>
+    </p>
+    <button class="small" on.click={controls.leave_practice()}>"Leave practice"</button>
   </div>
 }
 

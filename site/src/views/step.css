@@ -21,6 +21,7 @@ li { display: flex; flex-direction: column; align-items: center; margin: 0 }
 .ring.advised { border: 2px dashed var(--gold) }
 
 .step-controls { display: flex; align-items: center; gap: 8px; min-height: 52px; padding: 6px 12px }
+.primary { font-weight: 700 }
 .stepper { display: flex; align-items: center; gap: 8px; margin-right: auto }
 .stepper button { flex: none; width: 48px; background: #ffffff1f }
 .stepper p { min-width: 190px; margin: 0; font-size: 15px; font-variant-numeric: tabular-nums; text-align: center; white-space: nowrap }

@@ -1,5 +1,6 @@
 // What takes the place of the course and its buttons in a debrief.
 import icons { Icon }
+import ../controls
 import ../debrief
 import ../regatta
 import ../rules/ranking { Swimmer }
@@ -66,5 +67,6 @@ pub view StepControls(step: Int) {
       </button>
     </div>
     <button class="ghost" on.click={debrief.close()}>"Close debrief"</button>
+    <button class="primary" on.click={controls.begin_practice()}>"Try from here"</button>
   </div>
 }
