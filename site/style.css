@@ -42,6 +42,9 @@ main { display: grid; flex: 1 }
   gap: 12px;
 }
 
+/* This is how much of the window's top the stage can cover, which the focus is scrolled clear of. */
+.board:has(.pinned) { --stage-room: 150px }
+
 .stage { grid-area: stage }
 .brief { grid-area: brief }
 .chart { grid-area: chart }
@@ -69,6 +72,11 @@ dialog kbd { border-color: var(--rim); color: var(--foam) }
   .page { gap: 4px; padding: 6px 8px calc(16px + var(--notice-room)) }
   .board { grid-template: "brief" auto "stage" auto "chart" 1fr "results" auto / minmax(0, 1fr); gap: 8px }
   .results { contain: none }
+}
+
+@media (width < 940px) and (height >= 600px) {
+  .board { --stage-room: 240px }
+  .board:has(.pinned) { --stage-room: 280px }
 }
 
 @media (prefers-reduced-motion: reduce) {

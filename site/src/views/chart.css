@@ -126,9 +126,7 @@
 .token.named .name { background: var(--gold); color: var(--deep); text-shadow: none }
 
 /* The focus is scrolled clear of the course, which sticks above, and a phone's caption below. */
-@media (width < 940px) and (height >= 600px) {
-  .token { scroll-margin-top: 240px }
-}
+.token { scroll-margin-top: var(--stage-room, 0) }
 
 /* On a phone the diagram is turned on its side, with the fastest at the top. */
 @media (width < 640px) {

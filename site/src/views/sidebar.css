@@ -38,6 +38,7 @@ li::marker { color: var(--mist); font-size: 11px }
   .brief { display: grid; grid-template-columns: 1fr auto; align-items: center; gap: 4px 12px; padding: 10px 14px }
   .brief h2 { position: absolute; clip-path: inset(50%) }
   .brief p { grid-column: span 2; color: var(--foam) }
+  .from-top button { min-height: 36px; scroll-margin-top: var(--stage-room) }
   dl { justify-content: start; gap: 14px }
   dd { font-size: 20px }
   dt { font-size: 11px; white-space: nowrap }

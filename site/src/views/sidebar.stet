@@ -1,4 +1,5 @@
 // What the round asks for, how it's going, and the heats so far.
+import browser
 import ../announcing
 import ../controls
 import ../debrief
@@ -47,6 +48,18 @@ pub view Results() {
 
 // All of the round's heats, each of which leads to the step just before it.
 view DebriefedHeats(step: Int) {
+  // Only the list moves, since scrolling the page would take the controls from under the pointer.
+  task show_next_heat {
+    restart on step
+
+    await next_draw()
+    list = document.query_selector(".from-top") else return
+    row = document.query_selector(".from-top li:nth-child({min(step + 1, debrief.heats.size)})")
+      else return
+    (frame, box) = (list.get_bounding_client_rect(), row.get_bounding_client_rect())
+    list.scroll_top += min(box.top - frame.top, max(box.bottom - frame.bottom, 0.0))
+  }
+
   <header><h2>"Results"</h2></header>
   <div class="scroller from-top">
     <ol>

@@ -20,7 +20,10 @@
   #message { display: flex; flex: 1 0 calc(100% - 58px); align-items: center; min-height: 2.6em; font-size: 13px }
 }
 
+/* In any window, a debrief's controls and a practice's label stay in sight at the stage's foot. */
+.stage.pinned { position: sticky; top: calc(-1 * var(--course-height)); z-index: 2; background: var(--deep) }
+
 /* The course stays in sight while the diagram scrolls under it. */
 @media (width < 940px) and (height >= 600px) {
-  .stage { position: sticky; top: 0; z-index: 2; background: var(--deep) }
+  .stage, .stage.pinned { position: sticky; top: 0; z-index: 2; background: var(--deep) }
 }

@@ -31,6 +31,7 @@ pub view Stage() {
   <section
     id="stage"
     class="stage panel"
+    class.pinned={debrief.step is not none}
     class.practice={practice.is_on}
     aria-label={if debrief.is_shown { "Debrief" } else { "The course" }}
     tabindex="-1"

@@ -37,5 +37,6 @@ li { display: flex; flex-direction: column; align-items: center; margin: 0 }
   .step-controls { flex-wrap: wrap; justify-content: space-between; gap: 4px; padding: 6px 10px }
   .step-controls button { min-height: 38px }
   .stepper { flex-basis: 100%; justify-content: space-between; gap: 0 }
-  .stepper p { min-width: 0; font-size: 14px }
+  .stepper button { width: 44px }
+  .stepper p { min-width: 0; font-size: 14px; line-height: 1.2; white-space: normal }
 }

@@ -1,0 +1,84 @@
+// What stays in sight during a debrief and a practice, at each of the page's layouts.
+import test_tabs { BrowserTab, css, wait }
+import ../player { choose_heat, field, figure, open_after }
+import ../rules/game { Move }
+import ../rules/wins { slow_narrows, won_by_coach }
+
+with test_tabs
+
+fn each_window() -> (Int, Int) {
+  each((320, 568), (320, 640), (390, 800), (568, 320), (800, 700), (1280, 500))
+}
+
+fn open_debrief_in(window: (Int, Int)) -> BrowserTab {
+  tab = open_after(:narrows, slow_narrows)
+  tab.resize(window.0, window.1)
+  tab.set_reduced_motion(true)
+  expect is_across(tab, "Debrief", window) and is_across(tab, "Next round", window)
+  tab.click("Debrief")
+  tab
+}
+
+fn is_across(tab: BrowserTab, target: Str, window: (Int, Int)) -> Bool {
+  box = tab.bounding_box(target)
+  0.0 <= box.x
+    and box.x + box.width <= F64(window.0)
+    and not tab.overflows_horizontally(css("html"))
+}
+
+fn is_in_sight(tab: BrowserTab, target: Str, window: (Int, Int)) -> Bool {
+  box = tab.bounding_box(target)
+  is_across(tab, target, window) and 0.0 <= box.y and box.y + box.height <= F64(window.1)
+}
+
+fn scroll_to_diagram_foot(tab: BrowserTab, window: (Int, Int)) {
+  chart = tab.bounding_box(css(".chart"))
+  tab.scroll_by(css("html"), 0.0, chart.y + chart.height - F64(window.1))
+  wait(500ms)
+  scrolled = tab.bounding_box(css(".chart"))
+  expect scrolled.y + scrolled.height <= F64(window.1) + 1.0
+}
+
+test "at the foot of the diagram, the step and its controls are in sight, and so is a practice's label" {
+  set_time_limit(120s)
+  window = each_window()
+  tab = open_debrief_in(window)
+  scroll_to_diagram_foot(tab, window)
+  for (button, step) in [("Next step", 1), ("Next step", 2), ("Previous step", 1)] {
+    for target in ["Previous step", "Next step", "Try from here", css("#step")] {
+      expect is_in_sight(tab, target, window)
+    }
+
+    tab.click(button)
+    expect figure(tab, "step") == "Step {step} of 12"
+  }
+
+  tab.click("Try from here")
+  scroll_to_diagram_foot(tab, window)
+  expect is_in_sight(tab, css("#practice"), window) and is_in_sight(tab, "Leave practice", window)
+}
+
+test "the swimmer with the focus is never hidden under a debrief's controls or a practice's label" {
+  set_time_limit(120s)
+  tab = open_debrief_in(each((320, 568), (320, 640), (800, 700), (1280, 500)))
+  choose_heat(tab, 9)
+  if each(false, true) { tab.click("Try from here") }
+  tab.focus(css(".token[data-name=Xeno]"))
+  for _ in 1..field(tab).size {
+    tab.press("shift+tab")
+    expect not tab.bounding_box(css(".token:focus")).overlaps(tab.bounding_box(css("#stage")))
+  }
+}
+
+test "a long list of results follows the step, and the page stays where it is" {
+  set_time_limit(120s)
+  tab = open_after(:kelp_cup, won_by_coach(:kelp_cup, List.filled(30, Move.heat([0, 1]))))
+  tab.click("Debrief")
+  (stage, list) = (tab.bounding_box(css("#stage")), tab.bounding_box(css(".from-top")))
+  for key in ["right", "left"] {
+    for _ in 0..30 { tab.press(key) }
+    row = tab.bounding_box(css("[aria-current=step]"))
+    expect list.y - 1.0 <= row.y and row.y + row.height <= list.y + list.height + 1.0
+    expect tab.bounding_box(css("#stage")) == stage
+  }
+}
