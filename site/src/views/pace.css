@@ -12,5 +12,5 @@ path { fill: none; stroke-linecap: round; stroke-linejoin: round; vector-effect:
 figcaption { margin: 0; color: var(--mist); font-size: 12px; line-height: 1.3 }
 
 @media (width < 940px) {
-  .pace-chart { grid-column: 1 / -1 }
+  .pace-chart { flex-basis: 100% }
 }

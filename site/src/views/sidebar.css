@@ -35,9 +35,9 @@ li::marker { color: var(--mist); font-size: 11px }
 .announce:hover:not(:disabled) { background: #ffd16633 }
 
 @media (width < 940px) {
-  .brief { display: grid; grid-template-columns: 1fr auto; align-items: center; gap: 4px 12px; padding: 10px 14px }
+  .brief { flex-flow: row wrap; align-items: center; gap: 4px 6px; padding: 10px 14px }
   .brief h2 { position: absolute; clip-path: inset(50%) }
-  .brief p { grid-column: span 2; color: var(--foam) }
+  .brief p { flex-basis: 100%; color: var(--foam) }
   .from-top button { min-height: 36px; scroll-margin-top: var(--stage-room) }
   dl { justify-content: start; gap: 14px }
   dd { font-size: 20px }
