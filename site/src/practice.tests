@@ -161,3 +161,12 @@ test "another tab's play ends a practice only if it's in this round" {
   expect figure(tab, "message") == "Pick up to 4 swimmers below for heat 1."
     and results(other).is_empty()
 }
+
+test "the help explains the debrief and practice, and keeps the arrow keys to itself" {
+  tab = open_after(:narrows, slow_narrows)
+  tab.click("Debrief")
+  tab.click("How to play")
+  expect tab.has_text(css(".help"), "The pace is") and tab.has_text(css(".help"), "Try from here")
+  for key in ["right", "escape"] { tab.press(key) }
+  expect tab.count(css(".help")) == 0 and figure(tab, "step") == "Step 0 of 12"
+}

@@ -25,13 +25,21 @@ pub view Help(on.close) {
       <dd>
         "Make par without the coach for three pearls. Come within two of par for two, and finish at all for one. A false call costs as much as a heat."
       </dd>
+      <dt>"Debrief"</dt>
+      <dd>
+        "After a win, step through your heats beside the coach's. The pace is how many you'd have run in all if the coach had taken over, so it shows where you fell behind."
+      </dd>
+      <dt>"Practice"</dt>
+      <dd>
+        "Try from here plays on from any step of a debrief, with the coach for free. It isn't saved, and earns no pearls."
+      </dd>
       <dt>"Keys"</dt>
       <dd>
         "Type a swimmer's initial to pick it. Then "
         <KeyCaps keys="enter"/>
         " swims or announces, and "
         <KeyCaps keys="escape"/>
-        " backs out."
+        " backs out. The left and right arrows step through a debrief."
       </dd>
     </dl>
     <footer><button class="primary" on.click={on.close()}>"Dive in"</button></footer>
