@@ -3,8 +3,10 @@ import widgets/tabs
 import widgets/toasts
 import ./announcing
 import ./coaching
+import ./debrief
 import ./keys
 import ./logbook { Logbook }
+import ./practice
 import ./progress
 import ./rules/coach { suggest }
 import ./rules/current { decide }
@@ -26,9 +28,24 @@ claim before Logbook.record(_, _, _, move) {
   }
 }
 
-// The coach only speaks once the attempt is marked as coached.
+// A practice has the same Current and the same judge.
+claim before practice.play(move) {
+  match move {
+    :heat(heat) => any decide returned decided { decided == heat }
+    :announcement(named) => any refute(_, _, judged) returned _ { judged == named }
+    :hint => false
+  }
+}
+
+// Nothing is saved during a debrief, which stays open beneath a practice.
+claim before progress.change(_) { debrief.step is none }
+claim never uses Storage.set except [progress.change]
+
+// The coach only speaks once the attempt is marked as coached, or is won.
 claim before suggest(_, _) {
-  progress.record(:hint) returned true or coaching.was_asked returned true
+  progress.record(:hint) returned true
+    or coaching.was_asked returned true
+    or progress.is_won returned true
 }
 
 // An unfinished round is only washed away once the player has agreed.

@@ -28,7 +28,7 @@ pub live game: Game? = @step.map(step => progress.game.rewound(step))
 pub live next_heat: Heat = if @shown_step is some(step) { @heats.get(step) else [] } else { [] }
 
 // This is empty if the answer was already proved.
-pub live coach_heat: List<Swimmer> = if @is_shown and @game is some(game) {
+pub live coach_heat: List<Swimmer> = if @is_shown and progress.is_won() and @game is some(game) {
   suggest(game.evidence, game.round) else []
 } else {
   []
@@ -38,6 +38,7 @@ pub live coach_heat: List<Swimmer> = if @is_shown and @game is some(game) {
 task find_paces {
   run while @is_open
 
+  if not progress.is_won() { panic("only a win has a debrief") }
   won = copy progress.game
   while most_wanted() is some(step) {
     found = await worker.run(() => pace_of(won.rewound(step).evidence, won.round))

@@ -13,12 +13,16 @@ var listener = shortcuts.Listener()
 live commands = everyone(regatta.names.size)
     .flat_map(swimmer => commands_for(swimmer, regatta.names[swimmer]))
   + [shortcuts.Command { id: Shortcut.back_out, label: "Clear", keys: "escape" }]
-  + if debrief.is_shown { step_commands } else { [] }
+  + step_commands()
 
-const step_commands: List<shortcuts.Command<Shortcut>> = [
-  shortcuts.Command { id: :step(-1), label: "Previous step", keys: "left" },
-  shortcuts.Command { id: :step(1), label: "Next step", keys: "right" },
-]
+// Outside a debrief, the arrow keys are left to scroll.
+fn step_commands() -> List<shortcuts.Command<Shortcut>> {
+  if not debrief.is_shown { return [] }
+  [
+    shortcuts.Command { id: :step(-1), label: "Previous step", keys: "left" },
+    shortcuts.Command { id: :step(1), label: "Next step", keys: "right" },
+  ]
+}
 
 // An initial can be typed as a small letter or as a capital.
 fn commands_for(swimmer: Swimmer, name: Str) -> List<shortcuts.Command<Shortcut>> {

@@ -170,3 +170,12 @@ test "the help explains the debrief and practice, and keeps the arrow keys to it
   for key in ["right", "escape"] { tab.press(key) }
   expect tab.count(css(".help")) == 0 and figure(tab, "step") == "Step 0 of 12"
 }
+
+test "no run of clicks and keys breaks a debrief or a practice" {
+  set_time_limit(120s)
+  tab = open_after(:half_tide, quick_half_tide)
+  tab.click("Debrief")
+  choose_heat(tab, 7)
+  if each(false, true) { tab.click("Try from here") }
+  tab.run_random_steps(40)
+}

@@ -2,6 +2,7 @@
 import storage
 import widgets/toasts
 import ./controls
+import ./debrief
 import ./logbook { Attempt, Logbook, is_damaged, read_save }
 import ./rules/game { Game, Move }
 import ./rules/round { Round }
@@ -80,6 +81,7 @@ pub fn open(next: Round) {
 
 // Returns false if another tab turns out to have changed the attempt. The move then doesn't count.
 pub fn record(move: Move) -> Bool {
+  if debrief.step is not none { panic("a debrief saves no move") }
   (current, seen) = (@round, copy @attempt)
   counts = change(it => it.record(current, seen, move))
   if counts { @staged = @attempt }
@@ -87,6 +89,7 @@ pub fn record(move: Move) -> Bool {
 }
 
 pub fn start_over() {
+  if debrief.step is not none { panic("a debrief washes nothing away") }
   (current, seen, seed) = (@round, copy @attempt, new_seed())
   change(it => it.start_over(current, seen, seed))
   @staged = @attempt
