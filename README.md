@@ -2,7 +2,7 @@
 
 Two dozen mermaids, seahorses and eels want medals, but the kelp course holds only a few at once, and nobody has a clock. You pick each heat and see just its finishing order. There's no secret ranking: the Current makes up each result to be unhelpful, and never contradicts itself.
 
-Click swimmers, or type their initials, and press **Swim!** The diagram grows to show who must be faster than whom, and pointing at a swimmer, or tapping one, says where it could still finish. When you can prove the answer, press **Name the podium**. Announce too soon, and you're shown a whole ranking that fits every heat and says that you're wrong.
+Click swimmers, or type their initials, and press **Swim!** The diagram grows to show who must be faster than whom, and pointing at a swimmer, or tapping one, says where it could still finish. When you can prove the answer, press **Name the podium**. Announce too soon, and you're shown a whole ranking that fits every heat and says that you're wrong. After a win, a **Debrief** shows where you fell behind the coach, and lets you practice from there.
 
 It's written in Stet, whose pages are experimental, and it has only been tried in Chromium. It needs Node 22.15 or later to build.
 
@@ -30,7 +30,7 @@ It's written in Stet, whose pages are experimental, and it has only been tried i
 - Its buttons and the left and right arrow keys move a step at a time, and stop at either end. While a round's tab has the focus, those keys change the round, as they always do. Choosing a heat in the results goes to the step just before it. Closing it, by its button or Escape, shows the win again.
 - The diagram, what it says of a swimmer and "Still in it" are as they were at that step. The page names the heat that was run next and the one that the coach would have picked, and rings both in the diagram. If the answer was already proved, it says that in place of the coach's heat.
 - A step's *pace* is the heats run so far, plus those that the coach would need from there against the Current. It's the coach's, and not the best possible. A heat that raised it is marked with what it cost, and one that lowered it with what it saved. False calls are counted apart, and don't move it.
-- Paces are worked out in the background, the open step's first. One that isn't known yet is left blank, and never guessed.
+- Paces are worked out in the background, the open step's first. One that isn't known yet is left blank, and never guessed. After 300 heats in The Deep Middle, that one took a tenth of a second on a desktop, and all of them 15 seconds.
 
 ### Practice
 
@@ -86,17 +86,27 @@ These hold for any heats. A ranking *fits* if it has the whole field with no tie
 | A round's best is from 0 to 3 pearls, whatever is saved. A move raises it to what replaying the attempt earns, and never lowers it. Starting over keeps it. Neither changes another round. | `Logbook` |
 | A save that can be read in full is taken just as it's written. Every other text counts as damaged. | `read_save`, `is_damaged` |
 
-Four more claims, in app.stet, cover every handler. They rest on Stet's experimental model of a page.
+| The debrief and practice | Where |
+|-|-|
+| A game that's rewound to a step has just the heats up to that step, with no false calls, coaching or win. | `Game.rewound` |
+| Following the coach against the Current gives a proved answer when the heats run reach the pace, and no sooner. It never takes more. | `pace_of` |
+| The pace is never less than the heats run, and equals them just when there's a proved answer. | `pace_of` |
 
-- The page adds no heat to the logbook but one that the Current returned, and no announcement that hasn't been judged.
-- The coach only speaks if the open attempt is marked as coached, or the logbook has just taken that mark, which needs a yes in a dialog.
+A step and a practice are each a `Game`, so the claims above about the evidence, the Current and announcements hold there too.
+
+More claims, in app.stet, cover every handler. They rest on Stet's experimental model of a page.
+
+- The page adds no heat to the logbook or to a practice but one that the Current returned, and no announcement that hasn't been judged.
+- The coach only speaks if the open attempt is won or marked as coached, or the logbook has just taken that mark, which needs a yes in a dialog.
 - The logbook only starts a round over after a yes in a dialog, or after a game was found to be won.
 - The page never writes to storage without first calling its check for damage.
+- The page starts no change to the save while a debrief is open. That holds because saving a move or starting over checks for one on every call, and would panic.
 
 ### Where the proofs stop
 
 - The Current's claims are about one heat. It isn't proved to make a whole round as long as it could be. They cover fields of up to 32, which every round is proved to have, and assume that its search, one call deep for each lane, has the stack that it needs.
 - The page's claims say which calls came first. It's only tested that those calls are about the open round and its evidence, that the yes was to the right question, that the ranking from `refute` is shown, and that the check for damage reads the right save and shows the notice.
+- The pace's claims are about calls that return. It's only tested that the coach always finishes, that the page shows each pace at its own step, that a practice's controls give the coach's heat to the Current unchanged, and that the debrief stays open beneath a practice.
 - Only `open`, `record` and `start_over` in progress.stet can write to storage. It's only tested that they don't replace the whole logbook.
 - No claim says what a view draws, or what the browser's storage keeps. If two tabs save within a few milliseconds, one move may be lost, and both tabs then show the other.
 
@@ -110,8 +120,9 @@ Nothing stands in for a wrong result. A call that breaks a `require`, such as as
 - Replaying a save plays each of its moves in order, and a save survives a reload and reaches other tabs. A killed browser is only imitated, by wiping what a kill can take.
 - Damage to one part of a save costs no other part, and the notice shows just when there's damage.
 - What a tab keeps and drops when another one saves, whether or not it has heard.
+- A heat's mark, the pace's chart, a practice's score, and what ends a debrief or a practice. If the background worker can't be loaded, the page works out the paces itself, more slowly, and that was only tried by hand.
 - The diagram's lines lead from each swimmer to just those who are provably slower, and no two swimmers overlap.
-- All that the page shows, what its controls do, and that the open round's tab, the notice and the swimmer with the focus are in sight. Page tests read back the results, badges, lines, rankings and sentences. In referee.tests, each round is played to its end, and what's shown is checked against a model that shares no code with the rules.
+- All that the page shows, what its controls do, and that the open round's tab, the notice, a debrief's controls, a practice's label and the swimmer with the focus are in sight. Page tests read back the results, badges, lines, rankings and sentences. In referee.tests, each round is played to its end, and what's shown is checked against a model that shares no code with the rules.
 
 The proved rules have tests too. The evidence and the goals are compared with every ranking of a field of five, and the Current with every possible result on each round's own field and lanes.
 
@@ -119,11 +130,11 @@ The proved rules have tests too. The evidence and the goals are compared with ev
 
 | In site/src | What's there |
 |-|-|
-| rules/ | Rankings, evidence, goals, the Current and the coach, with no vars or views |
+| rules/ | Rankings, evidence, goals, the Current, the coach and the pace, with no vars or views |
 | rules/proofs/ | Lemmas, and functions that only proofs use |
 | diagram/ | Where the diagram's swimmers and lines go |
-| progress, regatta, announcing, coaching, controls, keys | The page's state, and what changes it |
+| progress, regatta, announcing, coaching, debrief, practice, controls, keys | The page's state, and what changes it |
 | cast, logbook, wording | The creatures, the saved data and the sentences |
 | views/ | The markup, each file with its styles |
 
-The page uses Stet's look, dialogs, tabs and shortcuts, and a toast for a damaged save. It leaves out extra/zoomable, since the diagram is made of buttons and fits itself to the window, and dragging it would fight with scrolling on a phone. It leaves out tooltips, and toasts for news of the game, since they would cover the diagram, and has a line of text for each of those jobs. The results are a plain numbered list, with nothing for extra/data_table to sort or filter.
+The page uses Stet's look, dialogs, tabs and shortcuts, and a toast for a damaged save. It leaves out extra/zoomable, since the diagram is made of buttons and fits itself to the window, and dragging it would fight with scrolling on a phone. It leaves out tooltips, and toasts for news of the game, since they would cover the diagram, and has a line of text for each of those jobs. The results are a plain numbered list, with nothing for extra/data_table to sort or filter. Stet has no part for charts, so the pace's is plain SVG.
