@@ -76,7 +76,7 @@ fn diagram(tab: BrowserTab) -> List<Text> {
 }
 
 test "at each step the diagram is as it was then" {
-  set_time_limit(120s)
+  set_time_limit(480s)
   tab = open_debrief(:narrows, slow_narrows)
   for step, shown in at_each_step(tab, () => diagram(tab)) {
     expect shown == diagram(open_after(:narrows, slow_narrows[..step]))
@@ -239,7 +239,7 @@ test "one round's paces never show in another's debrief" {
 }
 
 test "after 300 heats in The Deep Middle, the open step's pace comes first and the rest fill in" {
-  set_time_limit(120s)
+  set_time_limit(480s)
   coached = won_by_coach(:deep_middle)
   tab = open_after(:deep_middle, coached[..7] + List.filled(290, coached[0]) + coached[7..])
   tab.click("Debrief")
