@@ -36,7 +36,9 @@ It's written in Stet, whose pages are experimental, and it has only been tried i
 
 - **Try from here** begins a practice, with the same creatures, the heats up to that step and no false calls. It has the usual rules, controls and Current, and is labelled throughout. Leaving it returns to that step.
 - Nothing is at stake, so the coach answers without a question and marks nothing, and Start over doesn't ask first. Start over and Play again go back to where the practice began.
-- A win gives its score, with the heats that it began with, against par and against the real score. Each score counts its own false calls. It earns no pearls, and has no debrief.
+- **Swim in this order** runs an *arranged* heat, whose swimmers finish in the order of their lanes. That's the order that they were picked in, by the player or the coach. It counts like any other heat, and the results mark it. **Swim!** and Enter still ask the Current, and a real attempt has no such button.
+- One strict ranking must always fit every heat, so an order that goes against the earlier heats, directly or by a chain, is refused at no cost. The picks stay, and the page names two of them who are the wrong way round.
+- A win gives its score, with the heats that it began with, against par and against the real score. Each score counts its own false calls. If any heat was arranged, it says how many, and compares nothing. No win earns pearls, or has a debrief.
 - Neither a debrief nor a practice is saved, or changes any real attempt or pearls. A reload, a change of round, or another tab's changing this round ends them. Play in another round doesn't.
 
 ### A damaged save
