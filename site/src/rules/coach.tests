@@ -34,6 +34,25 @@ test "after any muddle, the coach suggests a heat that finds out something new" 
   )
 }
 
+// A practice's arranged heats can end in ways that the Current never would.
+test "after heats that ended in any way, the coach suggests one that finds out something new" (
+  seed: u16,
+  round: Round,
+) {
+  set_time_limit(120s)
+  var rng = random.new(seed), evidence = Evidence(round.size)
+  places = rng.sample(everyone(round.size), round.size)
+  for _ in 0..rng.below(30) {
+    heat = rng.sample(everyone(round.size), round.lanes).sorted_by(swimmer => places[swimmer])
+    evidence = evidence.after(heat) else panic("one ranking fits them all")
+  }
+
+  lineup = suggest(evidence, round) else return
+  expect lineup.any(
+    a => lineup.any(b => a != b and not evidence.beats(a, b) and not evidence.beats(b, a))
+  )
+}
+
 // The README says that par can be beaten, which needs the Current to fall for heats like these.
 test "two rounds can be won in fewer heats than the coach needs" {
   half_tide: List<List<Int>> = [
