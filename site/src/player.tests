@@ -33,7 +33,8 @@ pub fn open_round(tab: BrowserTab, name: Str) { tab.click(css("[data-round={name
 pub fn field(tab: BrowserTab) -> List<Text> { tab.texts(css(".token .name")) }
 
 pub fn results(tab: BrowserTab) -> List<List<Text>> {
-  tab.texts(css(".results li")).map(line => line.split_text(" › ").list().map(name => Text(name)))
+  tab.texts(css(".results li .finish"))
+    .map(line => line.split_text(" › ").list().map(name => Text(name)))
 }
 
 pub fn figure(tab: BrowserTab, id: Str) -> Text { tab.texts(css("#{id}")).join("") }

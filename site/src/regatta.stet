@@ -75,13 +75,20 @@ fn set_picks(take swimmers: List<Swimmer>) {
   if not @is_racing { @race = none }
 }
 
-pub action swim() {
+// The Current decides how the heat ends, unless it's arranged to end in the order of its lanes.
+pub action swim(is_arranged: Bool = false) {
   skip if running
 
   before = copy @latest
   if not before.can_race(@picks) { return }
-  heat = decide(before.evidence, @round.goal, @picks)
-  if not record(:heat(heat)) { return }
+  if is_arranged and wording.clash(before.evidence, @picks, @names) is some(reason) {
+    @notice = reason
+    return
+  }
+
+  heat = if is_arranged { copy @picks } else { decide(before.evidence, @round.goal, @picks) }
+  counts = if is_arranged { practice.arrange(heat) } else { record(:heat(heat)) }
+  if not counts { return }
   @race = Race { lanes: @picks, heat, before }
   @picks = []
   if not Window.matches_media("(prefers-reduced-motion: reduce)") { await sleep(race_time) }

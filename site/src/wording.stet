@@ -78,6 +78,17 @@ fn is_foregone(evidence: Evidence, picks: [Swimmer]) -> Bool {
   picks.all(a => picks.all(b => a == b or evidence.beats(a, b) or evidence.beats(b, a)))
 }
 
+// Says why a heat can't end in this order, if it goes against the earlier ones.
+pub fn clash(evidence: Evidence, order: [Swimmer], names: [Text]) -> Text? {
+  for at, later in order {
+    if order[..at].first_where(earlier => evidence.beats(later, earlier)) is some(earlier) {
+      return "They can't finish in this order: {names[later]} must be faster than {names[earlier]}."
+    }
+  }
+
+  none
+}
+
 pub fn finish(heat: [Swimmer], names: [Text]) -> Text {
   heat.map(swimmer => names[swimmer]).join(" › ")
 }

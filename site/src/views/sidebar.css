@@ -20,6 +20,7 @@ ol { margin: 0; padding-left: 24px; font-size: 13px }
 li { margin: 0; padding-block: 4px; border-bottom: 1px solid var(--rim) }
 li:last-child { border: 0; color: var(--mint) }
 li::marker { color: var(--mist); font-size: 11px }
+.arranged { display: inline-block; padding-inline: 6px; border-radius: 8px; background: var(--lilac); color: var(--deep); font-size: 11px; font-weight: 700; line-height: 16px }
 
 /* A debrief starts from the first heat. */
 .from-top { flex-direction: column }

@@ -104,7 +104,10 @@ view HeatsSoFar() {
   <div class="scroller">
     <ol>
       for number, heat in @heats key number {
-        <li>{wording.finish(heat, regatta.names)}</li>
+        <li>
+          <span class="finish">{wording.finish(heat, regatta.names)}</span>
+          if practice.arranged.has(number) { " " <span class="arranged">"arranged"</span> }
+        </li>
       }
     </ol>
   </div>

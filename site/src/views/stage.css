@@ -7,6 +7,8 @@
 .stage:focus-visible { outline: none }
 
 .stage.practice { border-color: var(--lilac) }
+.arrange { border: 1px solid var(--lilac); background: #d3b8ff1a; color: var(--lilac); font-weight: 700 }
+.arrange:hover:not(:disabled) { background: #d3b8ff33 }
 .practice-label { display: flex; align-items: center; justify-content: space-between; gap: 8px; padding: 3px 12px 3px 16px; background: var(--lilac); color: var(--deep) }
 .practice-label p { margin: 0; font-size: 14px }
 .practice-label button { flex: none; min-height: 32px; border: 0; background: var(--deep); color: var(--foam); outline-color: var(--deep); outline-offset: 1px }

@@ -82,6 +82,15 @@ view HeatButtons() {
   <button class="ghost" disabled={regatta.picks.is_empty()} on.click={regatta.clear_picks()}>
     "Clear"
   </button>
+  if practice.is_on {
+    <button
+      class="arrange"
+      disabled={not regatta.can_race}
+      on.click={regatta.swim(is_arranged: true)}
+    >
+      "Swim in this order"
+    </button>
+  }
   <button class="primary" disabled={not regatta.can_race} on.click={regatta.swim()}>"Swim!"</button>
 }
 
