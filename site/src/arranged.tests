@@ -1,27 +1,32 @@
 // Heats that finish in the order that they were picked in.
 import test_tabs { BrowserTab, css, wait }
 import ./player {
-  badge, choose_heat, figure, has_link, names_of, open_after, pick, picked, race, results,
-  ruled_out,
+  announce_those_left, badge, call_out, figure, has_link, in_narrows, names_of, open_after, pick,
+  picked, race, results, ruled_out, save_key, try_from_step_4,
 }
-import ./rules/wins { slow_narrows }
+import ./rules/wins { quick_half_tide, slow_narrows }
 
 with test_tabs
 
 fn practice_from_step_4() -> BrowserTab {
   tab = open_after(:narrows, slow_narrows)
-  tab.click("Debrief")
-  choose_heat(tab, 5)
-  tab.click("Try from here")
+  try_from_step_4(tab)
   tab
 }
-
-fn in_narrows(swimmers: [Int]) -> Text { names_of(:narrows, swimmers).join(" ") }
 
 fn arrange(tab: BrowserTab, names: Str) {
   pick(tab, names)
   tab.click("Swim in this order")
   wait(3s)
+}
+
+// Swims the coach's heats against the Current, until it has none left.
+fn swim_the_coachs_heats(tab: BrowserTab) {
+  tab.click("Coach")
+  while not picked(tab).is_empty() {
+    _ = race(tab, "")
+    tab.click("Coach")
+  }
 }
 
 // The numbers of the heats that the results mark as arranged.
@@ -125,6 +130,60 @@ test "starting over or leaving drops the arranged heats, even one that's being s
   _ = race(tab, in_narrows([13, 14]))
   _ = race(tab, in_narrows([15, 16]))
   expect results(tab).size == 6 and marked(tab).is_empty()
+}
+
+test "a win with an arranged heat is compared with nothing, and leaves no trace after Play again" {
+  set_time_limit(120s)
+  tab = open_after(:narrows, slow_narrows)
+  saved = tab.stored(:unsent, save_key)
+  try_from_step_4(tab)
+  arrange(tab, in_narrows([13, 14, 15, 0]))
+  swim_the_coachs_heats(tab)
+  heats: List<List<Int>> = [
+    [16, 17, 18, 19],
+    [20, 21, 22, 23],
+    [13, 20, 16, 17],
+    [14, 20, 16, 21],
+    [15, 20],
+  ]
+  expect results(tab)[5..] == heats.map(heat => names_of(:narrows, heat)) and marked(tab) == [5]
+  call_out(tab, in_narrows([13, 14, 15]))
+  expect figure(tab, "message") == "Practice won in 10 heats, with 1 arranged."
+
+  tab.click("Play again")
+  expect results(tab).size == 4 and marked(tab).is_empty()
+  swim_the_coachs_heats(tab)
+  announce_those_left(tab)
+  expect figure(tab, "message")
+    == "Practice won in 10 heats. That's par, and 2 better than your real score of 12."
+  tab.click("Leave practice")
+  expect figure(tab, "step") == "Step 4 of 12" and figure(tab, "pace") == "10"
+  expect tab.stored(:unsent, save_key) == saved
+}
+
+test "announcements are judged by the arranged heats, and a win under par earns nothing" {
+  set_time_limit(120s)
+
+  // The two false calls leave a pearl still to be earned.
+  tab = open_after(:half_tide, [:announcement([1]), :announcement([2])] + quick_half_tide)
+  saved = tab.stored(:unsent, save_key)
+  tab.click("Debrief")
+  tab.click("Try from here")
+  heats: List<List<Int>> = [[14, 13, 12, 11], [11, 10, 9, 8], [8, 7, 6, 5], [5, 4, 3, 2]]
+  for heat in heats { arrange(tab, names_of(:half_tide, heat).join(" ")) }
+  expect figure(tab, "contenders") == "5"
+  middle = names_of(:half_tide, [7])[0]
+  call_out(tab, middle)
+  ranking = tab.texts(css(".ranking .name"))
+  expect ranking[7] != middle
+  for heat in results(tab) { expect ranking.filter(name => heat.has(name)) == heat }
+  tab.click("Back to the heats")
+
+  arrange(tab, names_of(:half_tide, [2, 1, 0]).join(" "))
+  call_out(tab, middle)
+  expect figure(tab, "message") == "Practice won in 5 heats and 1 false call, with 5 arranged."
+  expect marked(tab) == [1, 2, 3, 4, 5] and tab.count(css("[data-round=half_tide] .earned")) == 2
+  expect tab.stored(:unsent, save_key) == saved
 }
 
 test "a real attempt has no button to arrange a heat" {

@@ -116,6 +116,14 @@ pub fn names_of(round: Round, swimmers: [Int]) -> List<Text> {
   swimmers.map(swimmer => creatures[swimmer].title)
 }
 
+pub fn in_narrows(swimmers: [Int]) -> Text { names_of(:narrows, swimmers).join(" ") }
+
 pub fn choose_heat(tab: BrowserTab, number: Int) {
   tab.click(css(".results li:nth-child({number}) button"))
+}
+
+pub fn try_from_step_4(tab: BrowserTab) {
+  tab.click("Debrief")
+  choose_heat(tab, 5)
+  tab.click("Try from here")
 }

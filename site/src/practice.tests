@@ -1,7 +1,7 @@
 import test_tabs { BrowserTab, css, open_tab, wait }
 import ./player {
   call_out, choose_heat, field, figure, names_of, open_after, open_round, pick, picked, race,
-  results, save_key, announce_those_left,
+  results, save_key, announce_those_left, in_narrows, try_from_step_4,
 }
 import ./rules/round { Round }
 import ./rules/wins { quick_half_tide, slow_narrows, won_by_coach }
@@ -10,17 +10,9 @@ with test_tabs
 
 const real_win = "Proved in 12 heats. That's 2 over par."
 
-fn try_from_step_4(tab: BrowserTab) {
-  tab.click("Debrief")
-  choose_heat(tab, 5)
-  tab.click("Try from here")
-}
-
 fn is_practicing(tab: BrowserTab) -> Bool {
   figure(tab, "practice").starts_with("Practice from step")
 }
-
-fn in_narrows(swimmers: [Int]) -> Text { names_of(:narrows, swimmers).join(" ") }
 
 test "the coach's heats, picked by hand, win a practice in par and leave the real attempt alone" {
   tab = open_after(:narrows, slow_narrows)

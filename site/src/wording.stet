@@ -131,6 +131,11 @@ pub fn practice_victory(practice: Game, real: Game) -> Text {
   "Practice won in {tally(practice)}. That's {against_par(practice)}, and {against_real} your real score of {real.score()}."
 }
 
+// A win with an arranged heat isn't a fair score, so it's compared with nothing.
+pub fn arranged_victory(practice: Game, arranged_count: Int) -> Text {
+  "Practice won in {tally(practice)}, with {arranged_count} arranged."
+}
+
 fn tally(game: Game) -> Text {
   heats = game.evidence.heats.size.with_noun("heat", "heats")
   calls = if game.false_calls == 0 {

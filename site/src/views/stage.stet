@@ -13,7 +13,9 @@ import ./pearls { Pearls }
 import ./podium { Podium }
 import ./step { NextHeats, StepControls }
 
-live message: Text = if regatta.game.is_won() and practice.is_on {
+live message: Text = if regatta.game.is_won() and not practice.arranged.is_empty() {
+  wording.arranged_victory(regatta.game, practice.arranged.size)
+} else if regatta.game.is_won() and practice.is_on {
   wording.practice_victory(regatta.game, progress.game)
 } else if regatta.game.is_won() {
   wording.victory(regatta.game)
