@@ -159,6 +159,7 @@ test "the help explains the debrief and practice, and keeps the arrow keys to it
   tab.click("Debrief")
   tab.click("How to play")
   expect tab.has_text(css(".help"), "The pace is") and tab.has_text(css(".help"), "Try from here")
+  expect tab.has_text(css(".help"), "Swim in this order has the swimmers finish")
   for key in ["right", "escape"] { tab.press(key) }
   expect tab.count(css(".help")) == 0 and figure(tab, "step") == "Step 0 of 12"
 }

@@ -31,7 +31,7 @@ pub view Help(on.close) {
       </dd>
       <dt>"Practice"</dt>
       <dd>
-        "Try from here plays on from any step of a debrief, with the coach for free. It isn't saved, and earns no pearls."
+        "Try from here plays on from any step of a debrief, with the coach for free. It isn't saved, and earns no pearls. Swim in this order has the swimmers finish in the order that you picked them, so long as that fits the earlier heats."
       </dd>
       <dt>"Keys"</dt>
       <dd>

@@ -13,6 +13,13 @@
 .practice-label p { margin: 0; font-size: 14px }
 .practice-label button { flex: none; min-height: 32px; border: 0; background: var(--deep); color: var(--foam); outline-color: var(--deep); outline-offset: 1px }
 
+/* A practice's four buttons take about the room of the usual three, so the stage is no taller. */
+@media (width < 1200px) {
+  .bar:has(.arrange) button { min-width: 0; padding-inline: 8px }
+  .bar:has(.arrange) .arrange { width: 6.6em; padding: 0 6px; font-size: 13px; line-height: 1.1; white-space: normal }
+  .bar:has(.arrange) .primary { padding-inline: 12px }
+}
+
 @media (width < 640px) {
   .practice-label { padding-inline: 10px }
   .aside { display: none }

@@ -56,6 +56,19 @@ test "at the foot of the diagram, the step and its controls are in sight, and so
   tab.click("Try from here")
   scroll_to_diagram_foot(tab, window)
   expect is_in_sight(tab, css("#practice"), window) and is_in_sight(tab, "Leave practice", window)
+  expect is_in_sight(tab, "Swim in this order", window) and is_in_sight(tab, "Swim!", window)
+}
+
+test "a practice's buttons share one row on a phone, with their words inside them" {
+  set_time_limit(120s)
+  window = (each(320, 390), 640)
+  tab = open_debrief_in(window)
+  tab.click("Try from here")
+  scroll_to_diagram_foot(tab, window)
+  for button in ["Coach", "Clear", "Swim in this order", "Swim!"] {
+    expect is_in_sight(tab, button, window) and not tab.overflows_horizontally(button)
+    expect tab.bounding_box(button).y == tab.bounding_box("Swim!").y
+  }
 }
 
 test "the swimmer with the focus is never hidden under a debrief's controls or a practice's label" {
