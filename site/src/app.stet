@@ -8,10 +8,12 @@ import ./keys
 import ./logbook { Logbook }
 import ./practice
 import ./progress
+import ./regatta
 import ./rules/coach { suggest }
 import ./rules/current { decide }
 import ./rules/game { Game }
 import ./rules/goal { refute }
+import ./rules/practice_game { PracticeGame }
 import ./views/chart { Chart }
 import ./views/masthead { Masthead }
 import ./views/rebuttal { RebuttalDialog }
@@ -28,7 +30,7 @@ claim before Logbook.record(_, _, _, move) {
   }
 }
 
-// A practice has the same Current and the same judge.
+// A practice's ordinary moves have the same Current and the same judge.
 claim before practice.play(move) {
   match move {
     :heat(heat) => any decide returned decided { decided == heat }
@@ -36,6 +38,11 @@ claim before practice.play(move) {
     :hint => false
   }
 }
+
+// Its only other heats are arranged ones, which have just the order that was picked.
+claim never uses PracticeGame.play except [practice.play]
+claim never uses PracticeGame.arrange except [practice.arrange]
+claim before practice.arrange(order) { order == regatta.picks }
 
 // Nothing is saved during a debrief, which stays open beneath a practice.
 claim before progress.change(_) { debrief.step is none }

@@ -51,5 +51,10 @@ pub fn PracticeGame.arrange(edit self, order: Heat) -> Bool {
   number = @game.evidence.heats.size
   @game.play(:heat(order))
   @arranged.push(number)
+
+  // A ranking that fits all the heats now is one that the claim asks for.
+  spec witness = @game.evidence.ranking()
+  prove fits(witness, before.round.size, before.evidence.heats)
+  prove fits(witness, before.round.size, [order])
   true
 }
