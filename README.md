@@ -2,7 +2,7 @@
 
 Two dozen mermaids, seahorses and eels want medals, but the kelp course holds only a few at once, and nobody has a clock. You pick each heat and see just its finishing order. There's no secret ranking: the Current makes up each result to be unhelpful, and never contradicts itself.
 
-Click swimmers, or type their initials, and press **Swim!** The diagram grows to show who must be faster than whom, and pointing at a swimmer, or tapping one, says where it could still finish. When you can prove the answer, press **Name the podium**. Announce too soon, and you're shown a whole ranking that fits every heat and says that you're wrong. After a win, a **Debrief** shows where you fell behind the coach, and lets you practice from there.
+Click swimmers, or type their initials, and press **Swim!** The diagram grows to show who must be faster than whom, and pointing at a swimmer, or tapping one, says where it could still finish. When you can prove the answer, press **Name the podium**. Announce too soon, and you're shown a whole ranking that fits every heat and says that you're wrong. After a win, a **Debrief** shows where you fell behind the coach, and lets you practice from there, where you can also try what a heat would have told you if it had ended another way.
 
 It's written in Stet, whose pages are experimental, and it has only been tried in Chromium. It needs Node 22.15 or later to build.
 
@@ -93,12 +93,14 @@ These hold for any heats. A ranking *fits* if it has the whole field with no tie
 | A game that's rewound to a step has just the heats up to that step, with no false calls, coaching or win. | `Game.rewound` |
 | Following the coach against the Current gives a proved answer when the heats run reach the pace, and no sooner. It never takes more. | `pace_of` |
 | The pace is never less than the heats run, and equals them just when there's a proved answer. | `pace_of` |
+| An arranged heat is added in exactly the order given, and is marked. It adds no false call, and no later move changes its order or its mark. No other heat is marked. | `PracticeGame` |
+| An order for a heat that can be run is refused just when no ranking fits both it and the earlier heats. A refusal changes nothing in the game. | `PracticeGame.arrange`, `clash` |
 
-A step and a practice are each a `Game`, so the claims above about the evidence, the Current and announcements hold there too.
+A step and a practice each have a `Game`, so the claims above about the evidence, the Current and announcements hold there too, whichever heats were arranged.
 
 More claims, in app.stet, cover every handler. They rest on Stet's experimental model of a page.
 
-- The page adds no heat to the logbook or to a practice but one that the Current returned, and no announcement that hasn't been judged.
+- The page adds no heat to the logbook but one that the Current returned. A practice gets only those, and arranged heats that have just the order of the picks. Neither gets an announcement that hasn't been judged.
 - The coach only speaks if the open attempt is won or marked as coached, or the logbook has just taken that mark, which needs a yes in a dialog.
 - The logbook only starts a round over after a yes in a dialog, or after a game was found to be won.
 - The page never writes to storage without first calling its check for damage.
@@ -118,13 +120,14 @@ Nothing stands in for a wrong result. A call that breaks a `require`, such as as
 
 ### Only tested
 
-- The coach makes par in each round, and its heats find out something new.
+- The coach makes par in each round, and its heats find out something new, even after arranged ones.
 - Replaying a save plays each of its moves in order, and a save survives a reload and reaches other tabs. A killed browser is only imitated, by wiping what a kill can take.
 - Damage to one part of a save costs no other part, and the notice shows just when there's damage.
 - What a tab keeps and drops when another one saves, whether or not it has heard.
 - A heat's mark, the pace's chart, a practice's score, and what ends a debrief or a practice. If the background worker can't be loaded, the page works out the paces itself, more slowly, and that was only tried by hand.
+- Which button arranges a heat, that the picks keep the order they were made in, that the results show an arranged heat and its mark, what a refusal and a win say, and that arranged heats leave the pace alone.
 - The diagram's lines lead from each swimmer to just those who are provably slower, and no two swimmers overlap.
-- All that the page shows, what its controls do, and that the open round's tab, the notice, a debrief's controls, a practice's label and the swimmer with the focus are in sight. Page tests read back the results, badges, lines, rankings and sentences. In referee.tests, each round is played to its end, and what's shown is checked against a model that shares no code with the rules.
+- All that the page shows, what its controls do, and that the open round's tab, the notice, a debrief's controls, a practice's label and buttons, and the swimmer with the focus are in sight. Page tests read back the results, badges, lines, rankings and sentences. In referee.tests, each round is played to its end, and what's shown is checked against a model that shares no code with the rules.
 
 The proved rules have tests too. The evidence and the goals are compared with every ranking of a field of five, and the Current with every possible result on each round's own field and lanes.
 
@@ -132,7 +135,7 @@ The proved rules have tests too. The evidence and the goals are compared with ev
 
 | In site/src | What's there |
 |-|-|
-| rules/ | Rankings, evidence, goals, the Current, the coach and the pace, with no vars or views |
+| rules/ | Rankings, evidence, goals, the Current, the coach, the pace and arranged heats, with no vars or views |
 | rules/proofs/ | Lemmas, and functions that only proofs use |
 | diagram/ | Where the diagram's swimmers and lines go |
 | progress, regatta, announcing, coaching, debrief, practice, controls, keys | The page's state, and what changes it |
