@@ -18,12 +18,19 @@ pub fn PracticeGame.new(take game: Game) -> PracticeGame {
   PracticeGame { game, arranged: [] }
 }
 
-// An ordinary move marks nothing, and leaves each earlier heat as it ended.
+// An ordinary move has the usual rules. It marks nothing, and leaves each earlier heat as it ended.
 pub fn PracticeGame.play(edit self, move: Move) {
+  claim if after_move(old @game, move) returns usual { @game == usual }
   claim @arranged == old @arranged
   claim every number, heat in old @game.evidence.heats { @game.evidence.heats[number] == heat }
 
   @game.play(move)
+}
+
+spec fn after_move(game: Game, move: Move) -> Game {
+  var next = copy game
+  next.play(move)
+  next
 }
 
 // Runs a heat that ends in this order. Returns false if it can't be run, or can't end that way.
@@ -55,6 +62,5 @@ pub fn PracticeGame.arrange(edit self, order: Heat) -> Bool {
   // A ranking that fits all the heats now is one that the claim asks for.
   spec witness = @game.evidence.ranking()
   prove fits(witness, before.round.size, before.evidence.heats)
-  prove fits(witness, before.round.size, [order])
   true
 }
