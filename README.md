@@ -72,9 +72,9 @@ These hold for any heats. A ranking *fits* if it has the whole field with no tie
 
 | The Current and the coach | Where |
 |-|-|
-| A heat's result has just the swimmers who were entered, and goes against no earlier heat. The search never fails to find one. | `decide` |
-| No other result that fits is less helpful, by the measure in rules/doubt.stet. | `decide` |
-| A heat only settles a round if every result that fits would settle it. | `decide` |
+| The Current's result has just the swimmers who were entered, and goes against no earlier heat. The search never fails to find one. | `decide` |
+| No other result that fits is less helpful, in the sense given under "How it plays". | `decide` |
+| The Current's result only settles a round if every result that fits would settle it. An arranged one may settle it sooner. | `decide` |
 | The coach says that you have enough just when there's a proved answer. Otherwise it picks a heat that can be run. | `is_settled`, `suggest` |
 
 | The game | Where |
@@ -84,7 +84,7 @@ These hold for any heats. A ranking *fits* if it has the whole field with no tie
 | A premature announcement adds exactly one false call, and no other move adds one or takes one away. | `Game.play` |
 | Only asking the coach marks an attempt as coached, and no move undoes that. | `Game.play` |
 | A win earns the pearls that are listed above, and an unfinished round earns none. | `Game.pearls` |
-| A move is added to the save, or a round started over, just when the saved attempt is the one that it was meant for. Otherwise the save is unchanged. | `Logbook` |
+| A move is added to the save, or a round started over, just when the saved attempt is the one that the page says it was meant for. Otherwise the save is unchanged. | `Logbook` |
 | A round's best is from 0 to 3 pearls, whatever is saved. A move raises it to what replaying the attempt earns, and never lowers it. Starting over keeps it. Neither changes another round. | `Logbook` |
 | A save that can be read in full is taken just as it's written. Every other text counts as damaged. | `read_save`, `is_damaged` |
 
@@ -96,22 +96,24 @@ These hold for any heats. A ranking *fits* if it has the whole field with no tie
 | An arranged heat is added in exactly the order given, and is marked. It adds no false call, and no later move changes its order or its mark. No other heat is marked. | `PracticeGame` |
 | An order for a heat that can be run is refused just when no ranking fits both it and the earlier heats. A refusal changes nothing in the game. | `PracticeGame.arrange`, `clash` |
 
-A step and a practice each have a `Game`, so the claims above about the evidence, the Current and announcements hold there too, whichever heats were arranged.
+The rules above about the evidence, the Current and announcements also hold at each step of a debrief, and in a practice, whichever heats were arranged.
 
 More claims, in app.stet, cover every handler. They rest on Stet's experimental model of a page.
 
-- The page adds no heat to the logbook but one that the Current returned. A practice gets only those, and arranged heats that have just the order of the picks. Neither gets an announcement that hasn't been judged.
-- The coach only speaks if the open attempt is won or marked as coached, or the logbook has just taken that mark, which needs a yes in a dialog.
-- The logbook only starts a round over after a yes in a dialog, or after a game was found to be won.
+- The page saves no heat but one that the Current returned. A practice is handed only those, and arranged heats that have just the order of the picks. Neither gets an announcement that hasn't been judged.
+- The coach only speaks if the open attempt is won or marked as coached, or the player has just said yes in a dialog and the mark has been added.
+- A real attempt is only started over after a yes in a dialog, or after a game was found to be won.
 - The page never writes to storage without first calling its check for damage.
 - The page starts no change to the save while a debrief is open. That holds because saving a move or starting over checks for one on every call, and would panic.
 
 ### Where the proofs stop
 
 - The Current's claims are about one heat. It isn't proved to make a whole round as long as it could be. They cover fields of up to 32, which every round is proved to have, and assume that its search, one call deep for each lane, has the stack that it needs.
-- The page's claims say which calls came first. It's only tested that those calls are about the open round and its evidence, that the yes was to the right question, that the ranking from `refute` is shown, and that the check for damage reads the right save and shows the notice.
+- A yes should only count for the attempt that it was asked about. That isn't proved, and today it isn't so: if another tab plays in this round while "Start this round over?" or "Ask the coach?" is open, the yes applies to what that tab has played (see REVIEWS.md).
+- The page's claims say which calls came first. It's only tested that those calls are about the open round and its evidence, that the yes was to the right question, that a practice plays each move just as it was handed over, that the ranking which answers a false call is shown, and that the check for damage reads the right save and shows the notice.
 - The pace's claims are about calls that return. It's only tested that the coach always finishes, that the page shows each pace at its own step, that a practice's controls give the coach's heat to the Current unchanged, and that the debrief stays open beneath a practice.
-- Only `open`, `record` and `start_over` in progress.stet can write to storage. It's only tested that they don't replace the whole logbook.
+- Only `open`, `record` and `start_over` in progress.stet can write to storage. It's only tested that they don't replace the whole save.
+- A save can lack a part and still be "read in full". So a misspelled name in it, or a null in place of the pearls, the attempts or a round's moves, loses that part with no notice.
 - No claim says what a view draws, or what the browser's storage keeps. If two tabs save within a few milliseconds, one move may be lost, and both tabs then show the other.
 
 ### Checked at run time
