@@ -96,16 +96,16 @@ pub const save_key = "heats-in-the-kelp"
 
 const seed = 7
 
-// Opens the page on a save that has these moves in this round, and the pearls that they earn.
-pub fn open_after(round: Round, moves: [Move], area: TabStorageArea = :unsent) -> BrowserTab {
+// A save that has these moves in this round, and the pearls that they earn.
+pub fn saved_after(round: Round, moves: [Move]) -> Text {
   attempts = Map.of([round], it => (Text(it.name), Attempt { seed, moves }))
   pearls = Map.of([round], it => (Text(it.name), Game.replay(round, moves).pearls()))
+  json.fill(`{"last_round":?,"attempts":?,"pearls":?}`, round, attempts, pearls)
+}
+
+pub fn open_after(round: Round, moves: [Move], area: TabStorageArea = :unsent) -> BrowserTab {
   tab = open_tab("/")
-  tab.store(
-    area,
-    save_key,
-    json.fill(`{"last_round": ?, "attempts": ?, "pearls": ?}`, round, attempts, pearls),
-  )
+  tab.store(area, save_key, saved_after(round, moves))
   tab.reload()
   tab
 }
