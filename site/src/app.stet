@@ -7,7 +7,8 @@ import ./debrief
 import ./keys
 import ./logbook { Logbook }
 import ./practice
-import ./progress
+import ./progress { Seen }
+import ./question
 import ./regatta
 import ./rules/coach { suggest }
 import ./rules/current { decide }
@@ -22,11 +23,11 @@ import ./views/sidebar { Brief, Results }
 import ./views/stage { Stage }
 
 // The page saves no heat but the Current's, and no announcement that it hasn't judged.
-claim before Logbook.record(_, _, _, move) {
+claim before Logbook.record(_, round, attempt, move) {
   match move {
     :heat(heat) => any decide returned decided { decided == heat }
     :announcement(named) => any refute(_, _, judged) returned _ { judged == named }
-    :hint => dialog.confirm returned true
+    :hint => was_agreed(Seen { round, attempt })
   }
 }
 
@@ -56,9 +57,16 @@ claim before suggest(_, _) {
 }
 
 // An unfinished round is only washed away once the player has agreed.
-claim before Logbook.start_over(_, _, _, _) {
-  dialog.confirm returned true or Game.is_won returned true
+claim before Logbook.start_over(_, round, attempt, _) {
+  was_agreed(Seen { round, attempt }) or Game.is_won returned true
 }
+
+// A yes counts only for the attempt that it was asked about, as it stood then.
+spec fn was_agreed(seen: Seen) -> Bool {
+  dialog.confirm returned true and any question.ask returned agreed { agreed == seen }
+}
+
+claim never uses dialog.confirm except [question.ask]
 
 // There's no other way to save a move, or to wash one away.
 claim never uses Logbook.record except [progress.record]

@@ -1,6 +1,6 @@
 // Asking the coach, who fills the lanes with a good heat.
-import widgets/dialog
 import ./progress
+import ./question
 import ./regatta
 import ./rules/coach { suggest }
 
@@ -15,13 +15,13 @@ pub action ask() {
 
   // A practice is of a round that's already won, so there the coach can give nothing away.
   if not was_asked() and not progress.is_won() {
-    is_sure = await dialog.confirm(
+    agreed = await question.ask(
       "Ask the coach?",
       detail: "The coach will pick a heat whenever you ask, but this attempt will earn two pearls at most.",
       accept: "Yes, coach me",
       decline: "No, thanks",
     )
-    if not is_sure or not progress.record(:hint) { return }
+    if agreed is none or not progress.record(:hint) { return }
   }
 
   if suggest(regatta.latest.evidence, progress.round) is some(lineup) {

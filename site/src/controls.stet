@@ -1,9 +1,9 @@
 // What the player can do that touches both the heats and the announcement.
-import widgets/dialog
 import ./announcing
 import ./debrief
 import ./practice
 import ./progress
+import ./question
 import ./regatta
 import ./rules/ranking { Swimmer }
 import ./rules/round { Round }
@@ -30,13 +30,13 @@ pub action start_over() {
   }
 
   if not progress.game.is_won() {
-    is_sure = await dialog.confirm(
+    agreed = await question.ask(
       "Start this round over?",
       detail: "Its heats will be washed away.",
       accept: "Wash them away",
       decline: "Keep going",
     )
-    if not is_sure { return }
+    if agreed is none { return }
   }
 
   clear_stage()

@@ -117,7 +117,14 @@ test "the answer to a false call stays up while another tab looks at another rou
 }
 
 // All that can be under way in a tab, and isn't saved.
-type Business = picking | racing | naming | reading_answer | reading_advice
+type Business =
+  | picking
+  | racing
+  | naming
+  | reading_answer
+  | reading_advice
+  | asked_about_coach
+  | asked_about_starting_over
 
 fn Business.begin(self, tab: BrowserTab) {
   match self {
@@ -129,11 +136,13 @@ fn Business.begin(self, tab: BrowserTab) {
     }
     :reading_answer => Deed.announce.perform(tab)
     :reading_advice => Deed.ask_coach.perform(tab)
+    :asked_about_coach => tab.click("Coach")
+    :asked_about_starting_over => tab.click("Start over")
   }
 }
 
 fn is_stage_clear(tab: BrowserTab) -> Bool {
-  picked(tab).is_empty() and tab.count(css(".racer, .ranking, .podium:not(.won)")) == 0
+  picked(tab).is_empty() and tab.count(css(".racer, dialog, .podium:not(.won)")) == 0
 }
 
 test "what's under way is left alone by a save that doesn't change the open round" {
@@ -163,6 +172,20 @@ test "what's under way is dropped by any save that changes the open round" {
   tab.store(:unsent, save_key, json.encode(newer))
   wait(100ms)
   expect is_stage_clear(tab) == is_changed
+}
+
+test "after any change to its attempt, a question is dropped or its yes is refused" {
+  set_time_limit(120s)
+  tab = open_with(in_rock_pool(win[..1]))
+  each(Business.asked_about_coach, Business.asked_about_starting_over).begin(tab)
+  (newer, is_heard) = (json.encode(each_change()), each(false, true))
+  tab.store(:unsent, save_key, newer, is_heard: is_heard)
+  wait(1s)
+  if not is_heard { tab.click(css("dialog .primary")) }
+  expect tab.stored(:unsent, save_key) == newer and is_stage_clear(tab)
+  caught_up = (figure(tab, "message"), results(tab))
+  tab.reload()
+  expect caught_up == (figure(tab, "message"), results(tab))
 }
 
 test "a move counts, and is shown, after an unheard save that doesn't change the open round" {

@@ -9,6 +9,9 @@ import ./rules/round { Round }
 
 const save_key = "heats-in-the-kelp"
 
+// A round's attempt, as the player saw it at some moment.
+pub data Seen { round: Round, attempt: Attempt }
+
 // Earlier releases saved in `:local`. That logbook is carried on from, until there's a newer one.
 var earlier = read_save(Storage.get(:local, save_key) else "") else Logbook()
 
@@ -27,6 +30,7 @@ var first_seed = new_seed()
 pub live logbook: Logbook = @saved.value
 pub live attempt: Attempt = @logbook.attempt_at(@round, @first_seed)
 pub live game = Game.replay(@round, @attempt.moves)
+pub live seen = Seen { round: @round, attempt: @attempt }
 
 // The attempt as this tab last left it, which is the one that the stage is about.
 var staged: Attempt = @attempt
@@ -82,15 +86,15 @@ pub fn open(next: Round) {
 // Returns false if another tab turns out to have changed the attempt. The move then doesn't count.
 pub fn record(move: Move) -> Bool {
   if debrief.step is not none { panic("a debrief saves no move") }
-  (current, seen) = (@round, copy @attempt)
-  counts = change(it => it.record(current, seen, move))
+  target = copy @seen
+  counts = change(it => it.record(target.round, target.attempt, move))
   if counts { @staged = @attempt }
   counts
 }
 
 pub fn start_over() {
   if debrief.step is not none { panic("a debrief washes nothing away") }
-  (current, seen, seed) = (@round, copy @attempt, new_seed())
-  change(it => it.start_over(current, seen, seed))
+  (target, seed) = (copy @seen, new_seed())
+  change(it => it.start_over(target.round, target.attempt, seed))
   @staged = @attempt
 }
