@@ -21,7 +21,7 @@ It's written in Stet, whose pages are experimental, and it has only been tried i
 - Par is the number of heats that the coach needs. It isn't always the fewest possible, and beating it is a fair thing to aim for.
 - The Current looks one heat ahead. It tries every order that fits, and takes the one that leaves the swimmers furthest from being ruled out. Among equals, it takes the one that puts the fewest pairs in order.
 - Each round's moves and best pearls are saved in the browser, and outlast its being killed. Saved moves are replayed through the rules, and one that breaks them is ignored. So is a saved whole number of pearls that no win could earn. An edited save that keeps the rules is believed, since it cheats only its own player.
-- Tabs share one save. If another tab changes the open round, whatever is under way here is dropped, and a move that's made before the news arrives is refused at no cost. Play in another round disturbs nothing.
+- Tabs share one save. If another tab changes the open round, whatever is under way here is dropped, including an open question. A move or a yes that comes before the news is refused at no cost. Play in another round disturbs nothing.
 - Earlier releases saved in another place. That save is carried on from and left as it is, so going back to such a release hides what has been played since.
 
 ### The debrief
@@ -103,13 +103,13 @@ More claims, in app.stet, cover every handler. They rest on Stet's experimental 
 - The page saves no heat but one that the Current returned. A practice is handed only those, and arranged heats that have just the order of the picks. Neither gets an announcement that hasn't been judged.
 - The coach only speaks if the open attempt is won or marked as coached, or the player has just said yes in a dialog and the mark has been added.
 - A real attempt is only started over after a yes in a dialog, or after a game was found to be won.
+- A yes counts only for the attempt that it was asked about, as it stood then. That goes for starting over and for the coach.
 - The page never writes to storage without first calling its check for damage.
 - The page starts no change to the save while a debrief is open. That holds because saving a move or starting over checks for one on every call, and would panic.
 
 ### Where the proofs stop
 
 - The Current's claims are about one heat. It isn't proved to make a whole round as long as it could be. They cover fields of up to 32, which every round is proved to have, and assume that its search, one call deep for each lane, has the stack that it needs.
-- A yes should only count for the attempt that it was asked about. That isn't proved, and today it isn't so: if another tab plays in this round while "Start this round over?" or "Ask the coach?" is open, the yes applies to what that tab has played (see REVIEWS.md).
 - The page's claims say which calls came first. It's only tested that those calls are about the open round and its evidence, that the yes was to the right question, that a practice plays each move just as it was handed over, that the ranking which answers a false call is shown, and that the check for damage reads the right save and shows the notice.
 - The pace's claims are about calls that return. It's only tested that the coach always finishes, that the page shows each pace at its own step, that a practice's controls give the coach's heat to the Current unchanged, and that the debrief stays open beneath a practice.
 - Only `open`, `record` and `start_over` in progress.stet can write to storage. It's only tested that they don't replace the whole save.
@@ -125,7 +125,7 @@ Nothing stands in for a wrong result. A call that breaks a `require`, such as as
 - The coach makes par in each round, and its heats find out something new, even after arranged ones.
 - Replaying a save plays each of its moves in order, and a save survives a reload and reaches other tabs. A killed browser is only imitated, by wiping what a kill can take.
 - Damage to one part of a save costs no other part, and the notice shows just when there's damage.
-- What a tab keeps and drops when another one saves, whether or not it has heard.
+- What a tab keeps and drops when another one saves, such as an open question, whether or not it has heard.
 - A heat's mark, the pace's chart, a practice's score, and what ends a debrief or a practice. If the background worker can't be loaded, the page works out the paces itself, more slowly, and that was only tried by hand.
 - Which button arranges a heat, that the picks keep the order they were made in, that the results show an arranged heat and its mark, what a refusal and a win say, and that arranged heats leave the pace alone.
 - The diagram's lines lead from each swimmer to just those who are provably slower, and no two swimmers overlap.

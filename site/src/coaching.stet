@@ -20,8 +20,8 @@ pub action ask() {
       detail: "The coach will pick a heat whenever you ask, but this attempt will earn two pearls at most.",
       accept: "Yes, coach me",
       decline: "No, thanks",
-    )
-    if agreed is none or not progress.record(:hint) { return }
+    ) else return
+    if not progress.record(:hint, agreed) { return }
   }
 
   if suggest(regatta.latest.evidence, progress.round) is some(lineup) {

@@ -1,5 +1,6 @@
 // What the player can do that touches both the heats and the announcement.
 import ./announcing
+import ./coaching
 import ./debrief
 import ./practice
 import ./progress
@@ -29,18 +30,19 @@ pub action start_over() {
     return
   }
 
-  if not progress.game.is_won() {
-    agreed = await question.ask(
+  agreed = if progress.game.is_won() {
+    copy progress.seen
+  } else {
+    await question.ask(
       "Start this round over?",
       detail: "Its heats will be washed away.",
       accept: "Wash them away",
       decline: "Keep going",
-    )
-    if agreed is none { return }
+    ) else return
   }
 
   clear_stage()
-  progress.start_over()
+  progress.start_over(agreed)
 }
 
 pub fn begin_practice() {
@@ -55,6 +57,9 @@ pub fn leave_practice() {
 
 // Drops all that's about the open attempt and isn't saved.
 pub fn leave_attempt() {
+  // An open question goes with the action that's waiting for its answer.
+  start_over.stop()
+  coaching.ask.stop()
   leave_practice()
   debrief.close()
 }

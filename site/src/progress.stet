@@ -83,18 +83,17 @@ pub fn open(next: Round) {
   @staged = @attempt
 }
 
-// Returns false if another tab turns out to have changed the attempt. The move then doesn't count.
-pub fn record(move: Move) -> Bool {
+// Returns false if another tab turns out to have changed `target`. The move then doesn't count.
+pub fn record(move: Move, target: Seen) -> Bool {
   if debrief.step is not none { panic("a debrief saves no move") }
-  target = copy @seen
   counts = change(it => it.record(target.round, target.attempt, move))
   if counts { @staged = @attempt }
   counts
 }
 
-pub fn start_over() {
+pub fn start_over(target: Seen) {
   if debrief.step is not none { panic("a debrief washes nothing away") }
-  (target, seed) = (copy @seen, new_seed())
+  seed = new_seed()
   change(it => it.start_over(target.round, target.attempt, seed))
   @staged = @attempt
 }

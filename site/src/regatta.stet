@@ -40,7 +40,7 @@ pub live can_race = not @is_racing and @game.can_race(@picks)
 
 // Makes a move in the practice, or else in the real attempt. Returns false if it doesn't count.
 pub fn record(move: Move) -> Bool {
-  if not practice.is_on { return progress.record(move) }
+  if not practice.is_on { return progress.record(move, progress.seen) }
   practice.play(move)
   true
 }
