@@ -1,7 +1,8 @@
 // The questions that are asked before an attempt is washed away or marked as coached.
 import test_tabs { BrowserTab, css, open_tab, wait }
 import ./player {
-  call_out, in_narrows, open_after, open_round, race, results, save_key, saved_after,
+  announce_those_left, call_out, in_narrows, open_after, open_round, picked, race, results,
+  save_key, saved_after, try_from_step_4,
 }
 import ./rules/game { Move }
 import ./rules/wins { slow_narrows }
@@ -64,4 +65,52 @@ test "the coach's question doesn't outlast the attempt that it was asked about" 
   other.click("Wash them away")
   wait(1s)
   expect not is_asking(tab) and results(tab).is_empty()
+}
+
+test "a second click where Close debrief was leaves the win alone" {
+  set_time_limit(120s)
+  tab = open_after(:narrows, slow_narrows)
+  tab.resize(1366, 800)
+  saved = tab.stored(:unsent, save_key)
+  tab.click("Debrief")
+  tab.hover("Close debrief")
+  for _ in 0..2 {
+    tab.pointer_down()
+    tab.pointer_up()
+    wait(600ms)
+  }
+
+  expect tab.stored(:unsent, save_key) == saved and is_asking(tab)
+}
+
+test "a win is only washed away after a yes, and its pearls stay" {
+  tab = open_after(:narrows, slow_narrows)
+  (saved, win) = (tab.stored(:unsent, save_key), tab.screen())
+  button = each("Play again", "Start over")
+  tab.click(button)
+  expect tab.texts(css("dialog p"))
+    == ["Its heats and their debrief will be washed away. Your best pearls stay."]
+  if each(false, true) { tab.press("escape") } else { tab.click("Keep my win") }
+  expect tab.stored(:unsent, save_key) == saved and tab.screen() == win
+  expect results(tab).size == 12 and tab.is_visible("Debrief")
+  tab.click(button)
+  tab.click("Wash them away")
+  expect results(tab).is_empty() and tab.count(css("[data-round=narrows] .earned")) == 2
+}
+
+test "a practice asks nothing before it starts over, whether or not it's won" {
+  tab = open_after(:narrows, slow_narrows)
+  try_from_step_4(tab)
+  _ = race(tab, "Aria Bobbin")
+  tab.click("Start over")
+  expect not is_asking(tab) and results(tab).size == 4
+  tab.click("Coach")
+  while not picked(tab).is_empty() {
+    _ = race(tab, "")
+    tab.click("Coach")
+  }
+
+  announce_those_left(tab)
+  tab.click(each("Play again", "Start over"))
+  expect not is_asking(tab) and results(tab).size == 4
 }
