@@ -12,7 +12,6 @@ import ./question
 import ./regatta
 import ./rules/coach { suggest }
 import ./rules/current { decide }
-import ./rules/game { Game }
 import ./rules/goal { refute }
 import ./rules/practice_game { PracticeGame }
 import ./views/chart { Chart }
@@ -56,10 +55,8 @@ claim before suggest(_, _) {
     or progress.is_won returned true
 }
 
-// An unfinished round is only washed away once the player has agreed.
-claim before Logbook.start_over(_, round, attempt, _) {
-  was_agreed(Seen { round, attempt }) or Game.is_won returned true
-}
+// No attempt is washed away until the player has agreed, whether or not it's won.
+claim before Logbook.start_over(_, round, attempt, _) { was_agreed(Seen { round, attempt }) }
 
 // A yes counts only for the attempt that it was asked about, as it stood then.
 spec fn was_agreed(seen: Seen) -> Bool {
