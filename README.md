@@ -17,6 +17,7 @@ It's written in Stet, whose pages are experimental, and it has only been tried i
 - When the page loads, and whenever the open round changes, its tab is brought wholly into sight along the row. A change of round also scrolls the page up to the row. Nothing else moves the row but the player.
 - The podium must be named in order, so naming the proved three before their order is proved is a false call.
 - A heat takes from two swimmers up to the number of lanes. It can't be undone, though a round can be started over.
+- Start over and Play again ask first, whether or not the round is won. They wash away its heats and any debrief, and leave its best pearls. Declining, or Escape, changes nothing.
 - A false call costs as much as a heat. Making par without the coach earns three pearls, coming within two of it earns two, and any other win earns one.
 - Par is the number of heats that the coach needs. It isn't always the fewest possible, and beating it is a fair thing to aim for.
 - The Current looks one heat ahead. It tries every order that fits, and takes the one that leaves the swimmers furthest from being ruled out. Among equals, it takes the one that puts the fewest pairs in order.
@@ -35,7 +36,7 @@ It's written in Stet, whose pages are experimental, and it has only been tried i
 ### Practice
 
 - **Try from here** begins a practice, with the same creatures, the heats up to that step and no false calls. It has the usual rules, controls and Current, and is labelled throughout. Leaving it returns to that step.
-- Nothing is at stake, so the coach answers without a question and marks nothing, and Start over doesn't ask first. Start over and Play again go back to where the practice began.
+- Nothing is at stake, so the coach answers without a question and marks nothing, and neither Start over nor Play again asks first. Both go back to where the practice began.
 - **Swim in this order** runs an *arranged* heat, whose swimmers finish in the order of their lanes. That's the order that they were picked in, by the player or the coach. It counts like any other heat, and the results mark it. **Swim!** and Enter still ask the Current, and a real attempt has no such button.
 - One strict ranking must always fit every heat, so an order that goes against the earlier heats, directly or by a chain, is refused at no cost. The picks stay, and the page names two of them who are the wrong way round.
 - A win gives its score, with the heats that it began with, against par and against the real score. Each score counts its own false calls. If any heat was arranged, it says how many, and compares nothing. No win earns pearls, or has a debrief.
@@ -102,7 +103,7 @@ More claims, in app.stet, cover every handler. They rest on Stet's experimental 
 
 - The page saves no heat but one that the Current returned. A practice is handed only those, and arranged heats that have just the order of the picks. Neither gets an announcement that hasn't been judged.
 - The coach only speaks if the open attempt is won or marked as coached, or the player has just said yes in a dialog and the mark has been added.
-- A real attempt is only started over after a yes in a dialog, or after a game was found to be won.
+- A real attempt is only started over after a yes in a dialog, whether or not it's won.
 - A yes counts only for the attempt that it was asked about, as it stood then. That goes for starting over and for the coach.
 - The page never writes to storage without first calling its check for damage.
 - The page starts no change to the save while a debrief is open. That holds because saving a move or starting over checks for one on every call, and would panic.

@@ -2,7 +2,7 @@
 import test_tabs { BrowserTab, css, wait }
 import ./player {
   announce_those_left, badge, call_out, figure, has_link, in_narrows, names_of, open_after, pick,
-  picked, race, results, ruled_out, save_key, try_from_step_4,
+  picked, play_again, race, results, ruled_out, save_key, try_from_step_4,
 }
 import ./rules/wins { quick_half_tide, slow_narrows }
 
@@ -189,6 +189,7 @@ test "announcements are judged by the arranged heats, and a win under par earns 
 test "a real attempt has no button to arrange a heat" {
   tab = practice_from_step_4()
   expect tab.is_visible("Swim in this order")
-  for button in ["Leave practice", "Close debrief", "Play again"] { tab.click(button) }
+  for button in ["Leave practice", "Close debrief"] { tab.click(button) }
+  play_again(tab)
   expect tab.is_visible("Swim!") and not tab.is_visible("Swim in this order")
 }

@@ -1,6 +1,7 @@
 import test_tabs { css, open_tab }
 import ./player {
-  call_out, field, figure, follow_the_coach, open_round, pick, picked, ruled_out, win_the_cup,
+  call_out, field, figure, follow_the_coach, open_round, pick, picked, play_again, ruled_out,
+  win_the_cup,
 }
 
 with test_tabs
@@ -34,7 +35,7 @@ test "a reload doesn't undo coaching, and a fresh attempt does" {
   _ = win_the_cup(tab)
   expect figure(tab, "message") == "Proved in 7 heats. That's par, with coaching."
   expect tab.count(css("[data-round=kelp_cup] .earned")) == 2
-  tab.click("Play again")
+  play_again(tab)
   _ = win_the_cup(tab)
   expect tab.count(css("[data-round=kelp_cup] .earned")) == 3
 }

@@ -30,17 +30,18 @@ pub action start_over() {
     return
   }
 
-  agreed = if progress.game.is_won() {
-    copy progress.seen
+  (detail, decline) = if progress.game.is_won() {
+    ("Its heats and their debrief will be washed away. Your best pearls stay.", "Keep my win")
   } else {
-    await question.ask(
-      "Start this round over?",
-      detail: "Its heats will be washed away.",
-      accept: "Wash them away",
-      decline: "Keep going",
-    ) else return
+    ("Its heats will be washed away.", "Keep going")
   }
 
+  agreed = await question.ask(
+    "Start this round over?",
+    detail: detail,
+    accept: "Wash them away",
+    decline: decline,
+  ) else return
   clear_stage()
   progress.start_over(agreed)
 }

@@ -1,7 +1,7 @@
 import test_tabs { BrowserTab, css, open_tab, wait }
 import ./player {
-  call_out, choose_heat, field, figure, names_of, open_after, open_round, pick, picked, race,
-  results, save_key, win_with_the_coach,
+  call_out, choose_heat, field, figure, names_of, open_after, open_round, pick, picked, play_again,
+  race, results, save_key, win_with_the_coach,
 }
 import ./rules/game { Move }
 import ./rules/round { Round }
@@ -133,7 +133,7 @@ test "another tab's play ends a debrief only if it's in this round" {
   _ = race(other, "Aria Bobbin")
   expect figure(tab, "step") == "Step 4 of 12"
   open_round(other, "narrows")
-  other.click("Play again")
+  play_again(other)
   wait(1s)
   expect figure(tab, "step") == "" and results(tab).is_empty() and not tab.is_visible("Debrief")
 }

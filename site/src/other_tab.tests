@@ -2,7 +2,7 @@
 import json { Json }
 import test_tabs { BrowserTab, css, open_tab, wait }
 import ./logbook { Attempt }
-import ./player { call_out, field, figure, open_round, pick, picked, results }
+import ./player { call_out, field, figure, open_round, pick, picked, play_again, results }
 import ./rules/game { Move }
 import ./rules/round { Round }
 
@@ -55,7 +55,7 @@ test "a tab that has missed a heat doesn't charge a false call without showing a
 test "Play again doesn't wash away an attempt that this tab hasn't heard of" {
   tab = open_with(in_rock_pool(win))
   save_unheard(tab, in_rock_pool(win[..2], seed: 2))
-  tab.click("Play again")
+  play_again(tab)
   expect results(tab).size == 2
 }
 

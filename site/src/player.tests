@@ -28,6 +28,12 @@ pub fn follow_the_coach(tab: BrowserTab) {
   }
 }
 
+// Washes a real win away.
+pub fn play_again(tab: BrowserTab) {
+  tab.click("Play again")
+  tab.click("Wash them away")
+}
+
 pub fn open_round(tab: BrowserTab, name: Str) { tab.click(css("[data-round={name}]")) }
 
 pub fn field(tab: BrowserTab) -> List<Text> { tab.texts(css(".token .name")) }

@@ -1,7 +1,7 @@
 import test_tabs { BrowserTab, css, open_tab, wait }
 import ./player {
-  call_out, choose_heat, field, figure, names_of, open_after, open_round, pick, picked, race,
-  results, save_key, announce_those_left, in_narrows, try_from_step_4,
+  call_out, choose_heat, field, figure, names_of, open_after, open_round, pick, picked, play_again,
+  race, results, save_key, announce_those_left, in_narrows, try_from_step_4,
 }
 import ./rules/round { Round }
 import ./rules/wins { quick_half_tide, slow_narrows, won_by_coach }
@@ -147,7 +147,7 @@ test "another tab's play ends a practice only if it's in this round" {
   open_round(other, "narrows")
   pick(tab, "Conga Delphi")
   if each(false, true) { tab.click("Swim!") }
-  other.click("Play again")
+  play_again(other)
   wait(3s)
   expect not is_practicing(tab) and results(tab).is_empty() and not tab.is_visible("Debrief")
   expect figure(tab, "message") == "Pick up to 4 swimmers below for heat 1."

@@ -1,6 +1,8 @@
 import json
 import test_tabs { css, open_tab, wait }
-import ./player { call_out, field, figure, open_round, pick, picked, race, results, win_the_cup }
+import ./player {
+  call_out, field, figure, open_round, pick, picked, play_again, race, results, win_the_cup,
+}
 
 with test_tabs
 
@@ -47,7 +49,7 @@ test "pearls stay on a round's tab when it's played again" {
   tab = open_tab("/")
   _ = win_the_cup(tab)
   expect tab.count(css(".bar .earned")) == 3
-  tab.click("Play again")
+  play_again(tab)
   expect results(tab).is_empty() and figure(tab, "contenders") == "24"
   expect tab.count(css("[data-round=kelp_cup] .earned")) == 3 and tab.count(css(".earned")) == 3
 }
@@ -55,7 +57,7 @@ test "pearls stay on a round's tab when it's played again" {
 test "a poorer win shows its own pearls, and leaves the best on the round's tab" {
   tab = open_tab("/")
   _ = win_the_cup(tab)
-  tab.click("Play again")
+  play_again(tab)
   call_out(tab, "Aria Bobbin Conga")
   tab.click("Back to the heats")
   _ = win_the_cup(tab)

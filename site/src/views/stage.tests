@@ -1,6 +1,6 @@
 // What stays in sight during a debrief and a practice, at each of the page's layouts.
 import test_tabs { BrowserTab, css, wait }
-import ../player { call_out, choose_heat, field, figure, open_after }
+import ../player { call_out, choose_heat, field, figure, open_after, play_again }
 import ../rules/game { Move }
 import ../rules/wins { slow_narrows, won_by_coach }
 
@@ -100,7 +100,7 @@ test "a false call doesn't make a phone scroll sideways, in a practice or a real
   window = (each(320, 390), 640)
   tab = open_debrief_in(window)
   tab.click(each("Try from here", "Close debrief"))
-  if tab.is_visible("Play again") { tab.click("Play again") }
+  if tab.is_visible("Play again") { play_again(tab) }
   call_out(tab, "Aria Bobbin Conga")
   tab.click("Back to the heats")
   expect figure(tab, "false-calls") == "1" and is_across(tab, "Name the podium", window)
