@@ -5,7 +5,7 @@ import ./player {
 }
 import ./rules/game { Move }
 import ./rules/round { Round }
-import ./rules/wins { quick_half_tide, slow_narrows, won_by_coach }
+import ./rules/wins { quick_half_tide, slow_narrows, unlucky_cup, won_by_coach }
 
 with test_tabs
 
@@ -181,6 +181,29 @@ test "two heats in The Narrows cost one each, and the coach would have left out 
 test "a heat in Half Tide saves one" {
   tab = open_debrief(:half_tide, quick_half_tide)
   expect shown_paces(tab) == "8 8 8 8 7 7 7 7" and marks(tab) == ["4 saved 1"]
+}
+
+test "a full heat of newcomers that moves the pace is marked as luck, wherever it's named" {
+  tab = open_debrief(:kelp_cup, unlucky_cup)
+  expect marks(tab) == ["1 luck +1", "4 luck −1"] and shown_paces(tab) == "7 8 8 8 7 7 7 7"
+  for (number, mark) in [(1, "luck +1"), (4, "luck −1")] {
+    choose_heat(tab, number)
+    expect tab.texts(css("#ran-next .cost")) == [mark]
+  }
+
+  expect tab.count(css(".cost.luck")) == 3 and tab.count(css(".saved")) == 0
+  expect tab.has_text(css(".results"), "Luck can play a part in a cost or a saving too.")
+}
+
+test "a first heat is only luck if it's as full as the coach's" {
+  set_time_limit(120s)
+  (round, first, mark) = each(
+    (Round.deep_middle, Move.heat([1, 2, 4, 13, 21]), "1 luck −1"),
+    (Round.kelp_cup, Move.heat([0, 1]), "1 cost 2"),
+  )
+
+  tab = open_debrief(round, won_by_coach(round, [first]))
+  expect figure(tab, "step") == "Step 0 of 9" and marks(tab) == [mark]
 }
 
 // It has a false call, the coach's seven heats, and then the first of them again.

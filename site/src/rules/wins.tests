@@ -18,6 +18,13 @@ pub const quick_half_tide: List<Move> = [
   :heat([10, 4, 5, 7]), :heat([12, 0, 2, 5]), :heat([4, 0, 2, 13]), :announcement([0]),
 ]
 
+// This makes par, though its first heat raises the pace.
+pub const unlucky_cup: List<Move> = [
+  :heat([0, 7, 12, 14, 15]), :heat([4, 6, 21, 22, 23]), :heat([1, 3, 9, 10, 17]),
+  :heat([8, 13, 16, 19, 20]), :heat([4, 2, 5, 11, 18]), :heat([0, 1, 4, 8, 6]),
+  :heat([1, 4, 3, 7, 12]), :announcement([0, 1, 4]),
+]
+
 // Plays these moves, and then the coach's heats, and ends with the winning announcement.
 pub fn won_by_coach(round: Round, opening: [Move] = []) -> List<Move> {
   var moves: List<Move> = opening, game = Game.replay(round, opening)
