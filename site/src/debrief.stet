@@ -56,7 +56,7 @@ fn most_wanted() -> Int? {
 }
 
 // How much the heat after this step raised the pace, once that's known.
-pub fn cost_after(step: Int) -> Int? { (try try @paces.get(step + 1)) - (try @paces[step]) }
+pub fn rise_after(step: Int) -> Int? { (try try @paces.get(step + 1)) - (try @paces[step]) }
 
 pub fn open() {
   if not progress.is_won() or @is_open { return }

@@ -1,10 +1,26 @@
 import ../debrief
+import ../progress
+import ../rules/mark { Mark, mark_of }
 
 // Marks the heat after this step, if it moved the pace.
 pub view Cost(step: Int) {
-  if debrief.cost_after(step) is some(cost) and cost != 0 {
-    <span class="cost" class.saved={cost < 0}>
-      if cost > 0 { "cost {cost}" } else { "saved {-cost}" }
-    </span>
+  // The mark may take a word from the coach, so it follows this and not every pace that comes in.
+  live rise = debrief.rise_after(step)
+  live mark: Mark? = if @rise is some(rise) and progress.is_won() {
+    mark_of(progress.game, step, rise)
+  } else {
+    none
   }
+
+  shown = @mark else return
+
+  match shown {
+    :cost(amount) => <span class="cost">"cost {amount}"</span>
+    :saved(amount) => <span class="cost saved">"saved {amount}"</span>
+    :luck(amount) => <span class="cost luck">"luck {signed(amount)}"</span>
+  }
+}
+
+fn signed(amount: Int) -> Text {
+  if amount < 0 { "−{-amount}" } else { "+{amount}" }
 }
