@@ -31,6 +31,8 @@ It's written in Stet, whose pages are experimental, and it has only been tried i
 - Its buttons and the left and right arrow keys move a step at a time, and stop at either end. While a round's tab has the focus, those keys change the round, as they always do. Choosing a heat in the results goes to the step just before it. Closing it, by its button or Escape, shows the win again.
 - The diagram, what it says of a swimmer and "Still in it" are as they were at that step. The page names the heat that was run next and the one that the coach would have picked, and rings both in the diagram. If the answer was already proved, it says that in place of the coach's heat.
 - A step's *pace* is the heats run so far, plus those that the coach would need from there against the Current. It's the coach's, and not the best possible. A heat that raised it is marked with what it cost, and one that lowered it with what it saved. False calls are counted apart, and don't move it.
+- Swimmers who haven't raced are all alike. So if a heat and the coach's are the same size, and nobody in either has raced, that heat never costs or saves. If the pace moved, it's marked as luck, as in "luck +1" or "luck −1".
+- That's the only luck that's told apart. The coach and the Current break ties by numbers that the player can't see, so luck can play a part in any cost or saving too, and the debrief says so.
 - Paces are worked out in the background, the open step's first. One that isn't known yet is left blank, and never guessed. After 300 heats in The Deep Middle, that one took a tenth of a second on a desktop, and all of them 15 seconds.
 
 ### Practice
@@ -94,6 +96,7 @@ These hold for any heats. A ranking *fits* if it has the whole field with no tie
 | A game that's rewound to a step has just the heats up to that step, with no false calls, coaching or win. | `Game.rewound` |
 | Following the coach against the Current gives a proved answer when the heats run reach the pace, and no sooner. It never takes more. | `pace_of` |
 | The pace is never less than the heats run, and equals them just when there's a proved answer. | `pace_of` |
+| A heat is marked just when it moved the pace, and by that amount. The mark is luck just when the heat and the coach's are the same size, and nobody in either had raced. | `mark_of` |
 | An arranged heat is added in exactly the order given, and is marked. It adds no false call, and no later move changes its order or its mark. No other heat is marked. | `PracticeGame` |
 | An order for a heat that can be run is refused just when no ranking fits both it and the earlier heats. A refusal changes nothing in the game. | `PracticeGame.arrange`, `clash` |
 
@@ -127,7 +130,8 @@ Nothing stands in for a wrong result. A call that breaks a `require`, such as as
 - Replaying a save plays each of its moves in order, and a save survives a reload and reaches other tabs. A killed browser is only imitated, by wiping what a kill can take.
 - Damage to one part of a save costs no other part, and the notice shows just when there's damage.
 - What a tab keeps and drops when another one saves, such as an open question, whether or not it has heard.
-- A heat's mark, the pace's chart, a practice's score, and what ends a debrief or a practice. If the background worker can't be loaded, the page works out the paces itself, more slowly, and that was only tried by hand.
+- That a heat's mark comes from the paces on either side of it, and is shown.
+- The pace's chart, a practice's score, and what ends a debrief or a practice. If the background worker can't be loaded, the page works out the paces itself, more slowly, and that was only tried by hand.
 - Which button arranges a heat, that the picks keep the order they were made in, that the results show an arranged heat and its mark, what a refusal and a win say, and that arranged heats leave the pace alone.
 - The diagram's lines lead from each swimmer to just those who are provably slower, and no two swimmers overlap.
 - All that the page shows, what its controls do, and that the open round's tab, the notice, a debrief's controls, a practice's label and buttons, and the swimmer with the focus are in sight. Page tests read back the results, badges, lines, rankings and sentences. In referee.tests, each round is played to its end, and what's shown is checked against a model that shares no code with the rules.
@@ -138,7 +142,7 @@ The proved rules have tests too. The evidence and the goals are compared with ev
 
 | In site/src | What's there |
 |-|-|
-| rules/ | Rankings, evidence, goals, the Current, the coach, the pace and arranged heats, with no vars or views |
+| rules/ | Rankings, evidence, goals, the Current, the coach, the pace, a heat's mark and arranged heats, with no vars or views |
 | rules/proofs/ | Lemmas, and functions that only proofs use |
 | diagram/ | Where the diagram's swimmers and lines go |
 | progress, regatta, announcing, coaching, debrief, practice, controls, keys | The page's state, and what changes it |

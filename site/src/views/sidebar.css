@@ -22,6 +22,8 @@ li:last-child { border: 0; color: var(--mint) }
 li::marker { color: var(--mist); font-size: 11px }
 .arranged { display: inline-block; padding-inline: 6px; border-radius: 8px; background: var(--lilac); color: var(--deep); font-size: 11px; font-weight: 700; line-height: 16px }
 
+.results .caveat { margin-block: 0 4px; font-size: 12px }
+
 /* A debrief starts from the first heat. */
 .from-top { flex-direction: column }
 .from-top ol { padding-left: 28px }

@@ -61,6 +61,7 @@ view DebriefedHeats(step: Int) {
   }
 
   <header><h2>"Results"</h2></header>
+  <p class="caveat">"Luck can play a part in a cost or a saving too."</p>
   <div class="scroller from-top">
     <ol>
       for number, heat in debrief.heats key number {
