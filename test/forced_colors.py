@@ -1,6 +1,8 @@
 #!/usr/bin/env -S python3 -B
 """Checks from pictures of the built page what shows with forced colors, on dark and light themes."""
 import os
+import pathlib
+import re
 import sys
 
 from support.chromium import open_tab
@@ -53,6 +55,12 @@ def pixels_changed(tab, selector, change, margin=10):
     return tab.run(COMPARE, before, after)
 
 
+def is_plain(tab, selector, change):
+    """Whether a change alters enough pixels to notice, which is more for a larger element."""
+    box = tab.run("selector => document.querySelector(selector).getBoundingClientRect().toJSON()", selector)
+    return pixels_changed(tab, selector, change) >= max(12, 1.5 * min(box["width"], box["height"]))
+
+
 def open_narrows(tab, moves):
     attempts = {"narrows": {"seed": 7, "moves": moves}}
     tab.open_with({"last_round": "narrows", "attempts": attempts, "pearls": {"kelp_cup": 3, "narrows": 2}})
@@ -97,7 +105,7 @@ def rings_seen(tab, swimmer):
     return {
         ring: styles[ring]
         for ring, change in changes.items()
-        if pixels_changed(tab, f"{token(swimmer)} .disc", change) >= 60
+        if is_plain(tab, f"{token(swimmer)} .disc", change)
     }
 
 
@@ -124,11 +132,72 @@ def check_debrief(tab):
     for swimmer, rings in {0: ["ran"], 16: ["advised"], 13: key, 14: key, 15: key, 1: []}.items():
         if (seen := rings_seen(tab, swimmer)) != {ring: key[ring] for ring in rings}:
             yield f"swimmer {swimmer} has the rings {seen}"
-    if pixels_changed(tab, ".links path", HIDE) < 100:
+    if not is_plain(tab, ".links path", HIDE):
         yield "the diagram's lines are faint"
 
 
-CHECKS = [check_pearls, check_debrief]
+def open_chains(tab):
+    open_narrows(tab, [{"heat": heat} for heat in NARROWS_WIN[:2]])
+    tab.send(token(1), "focus")
+
+
+def open_rebuttal(tab):
+    open_narrows(tab, [{"heat": heat} for heat in NARROWS_WIN[:2]])
+    for selector in [".announce", token(14), token(15), token(16), ".golden"]:
+        tab.send(selector, "click")
+    tab.wait_for(".ranking")
+
+
+def open_checked_rebuttal(tab):
+    open_rebuttal(tab)
+    tab.send(".checks button", "click")
+
+
+SCENES = [open_win, open_step_4, open_chains, open_rebuttal, open_checked_rebuttal]
+
+# These only move things, or say what words beside them say too.
+NEEDLESS_STATES = {"later", "pinned", "practice", "racing", "won"}
+
+# Gives a selector for one element of each kind that matches, has a box and isn't dimmed on purpose.
+SAMPLE = """selector => {
+  const kinds = new Map()
+  const scope = document.querySelector("dialog") ?? document
+  for (const element of scope.querySelectorAll(selector)) {
+    const { width, height } = element.getBoundingClientRect()
+    const kind = [element.localName, ...element.classList].join(".")
+    const isShown = width + height > 0 && getComputedStyle(element).opacity == 1
+    if (isShown && !kinds.has(kind)) kinds.set(kind, element)
+  }
+  return [...kinds].map(([kind, element]) => {
+    element.dataset.sample ??= window.samples = (window.samples ?? 0) + 1
+    return [kind, `[data-sample="${element.dataset.sample}"]`]
+  })
+}"""
+
+# Forced colors don't reach a drawing's lines, or the words of a control that's current or chosen.
+OWN_COLORS = ".links path, .plot path, :is([aria-current=step], [aria-selected=true]) span:not(:has(*))"
+
+
+def check_every_state(tab):
+    """Whatever a view marks by turning on a class must show, and so must all that keeps its own color."""
+    views = "".join(path.read_text() for path in pathlib.Path("site/src").rglob("*.stet"))
+    states = set(re.findall(r"class\.([\w-]+)=", views)) - NEEDLESS_STATES
+    unseen = set(states)
+    for open_scene in SCENES:
+        open_scene(tab)
+        for state in sorted(states):
+            for kind, selector in tab.run(SAMPLE, f".{state}:not(.ring)"):
+                unseen.discard(state)
+                if not is_plain(tab, selector, f"element.classList.remove('{state}')"):
+                    yield f"{kind} looks the same without {state}"
+        for kind, selector in tab.run(SAMPLE, OWN_COLORS):
+            if not is_plain(tab, selector, HIDE):
+                yield f"{kind} is too faint"
+    if unseen:
+        yield f"no scene shows {sorted(unseen)}"
+
+
+CHECKS = [check_pearls, check_debrief, check_every_state]
 
 
 def main():
@@ -140,7 +209,7 @@ def main():
             tab.call("Emulation.setEmulatedMedia", features=[{"name": n, "value": v} for n, v in media.items()])
             faults += [f"on a {theme} theme, {fault}" for check in CHECKS for fault in check(tab)]
     if faults:
-        sys.exit("\n".join(faults))
+        sys.exit("\n".join(dict.fromkeys(faults)))
 
 
 main()
