@@ -9,6 +9,7 @@ It's written in Stet, whose pages are experimental, and it has only been tried i
     stet run --watch    # serves it at http://127.0.0.1:8080
     stet prove          # proves the claims
     stet test           # runs the tests, some of them in Chromium
+    stet test --scripts # also checks forced colors, which needs Python 3
     stet release        # writes the site to site/dist
 
 ## How it plays
@@ -21,6 +22,7 @@ It's written in Stet, whose pages are experimental, and it has only been tried i
 - A false call costs as much as a heat. Making par without the coach earns three pearls, coming within two of it earns two, and any other win earns one.
 - Par is the number of heats that the coach needs. It isn't always the fewest possible, and beating it is a fair thing to aim for.
 - The Current looks one heat ahead. It tries every order that fits, and takes the one that leaves the swimmers furthest from being ruled out. Among equals, it takes the one that puts the fewest pairs in order.
+- With forced colors, as in a high-contrast theme, earned pearls are filled and the rest are outlines. The diagram's lines and rings take the theme's colors, a debrief's rings are solid and dashed as in their key, and the scenery goes.
 - Each round's moves and best pearls are saved in the browser, and outlast its being killed. Saved moves are replayed through the rules, and one that breaks them is ignored. So is a saved whole number of pearls that no win could earn. An edited save that keeps the rules is believed, since it cheats only its own player.
 - Tabs share one save. If another tab changes the open round, whatever is under way here is dropped, including an open question. A move or a yes that comes before the news is refused at no cost. Play in another round disturbs nothing.
 - Earlier releases saved in another place. That save is carried on from and left as it is, so going back to such a release hides what has been played since.
@@ -135,6 +137,7 @@ Nothing stands in for a wrong result. A call that breaks a `require`, such as as
 - Which button arranges a heat, that the picks keep the order they were made in, that the results show an arranged heat and its mark, what a refusal and a win say, and that arranged heats leave the pace alone.
 - The diagram's lines lead from each swimmer to just those who are provably slower, and no two swimmers overlap.
 - All that the page shows, what its controls do, and that the open round's tab, the notice, a debrief's controls, a practice's label and buttons, and the swimmer with the focus are in sight. Page tests read back the results, badges, lines, rankings and sentences. In referee.tests, each round is played to its end, and what's shown is checked against a model that shares no code with the rules.
+- What shows with forced colors. test/forced_colors.py compares pictures of the pearls, the rings, the lines and each state that a view marks, in Chromium's emulation of a dark and a light theme.
 
 The proved rules have tests too. The evidence and the goals are compared with every ranking of a field of five, and the Current with every possible result on each round's own field and lanes.
 

@@ -147,3 +147,18 @@
     scroll-margin-bottom: 80px;
   }
 }
+
+/* Forced colors drop shadows and fills, and leave the lines alone. So the rings become borders. */
+@media (forced-colors: active) {
+  .links path { stroke: CanvasText }
+  .links :is(.ahead, .behind) { stroke: Highlight; stroke-width: 5 }
+  .count { forced-color-adjust: none }
+  .disc { background: Canvas }
+  .token:focus-visible { outline: 2px solid CanvasText; outline-offset: 8px }
+  .token.out { border-color: Canvas }
+  .token:is(.ran, .named, .ahead, .behind) .disc { inset: -4px; border: 3px solid CanvasText }
+  .token.ahead .disc { border: 4px solid Highlight }
+  .token.behind .disc { border: 4px double Highlight }
+  .token.ran.advised .disc { outline-offset: 2px }
+  .token:is(.ran, .named) .name { forced-color-adjust: none; background: CanvasText; color: Canvas }
+}

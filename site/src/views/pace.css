@@ -14,3 +14,7 @@ figcaption { margin: 0; color: var(--mist); font-size: 12px; line-height: 1.3 }
 @media (width < 940px) {
   .pace-chart { flex-basis: 100% }
 }
+
+@media (forced-colors: active) {
+  .par, .now, .line, .dot { stroke: CanvasText }
+}

@@ -59,3 +59,11 @@ footer { position: sticky; bottom: -24px; padding-block: 10px 16px; margin-block
 @keyframes line-up {
   from { translate: 24px; opacity: 0 }
 }
+
+/* Forced colors would give every place the same border. */
+@media (forced-colors: active) {
+  li { border-color: Canvas }
+  .wanted { outline: 2px solid CanvasText }
+  .wrong { border: 2px dashed CanvasText }
+  .spotlit { border-color: Highlight }
+}

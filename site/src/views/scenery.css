@@ -38,3 +38,8 @@
 @keyframes rise {
   to { transform: translate(24px, -105vh) }
 }
+
+/* In high contrast it would only get in the way of the diagram's lines. */
+@media (forced-colors: active) {
+  .scenery { display: none }
+}

@@ -46,3 +46,7 @@ li::marker { color: var(--mist); font-size: 11px }
   dd { font-size: 20px }
   dt { font-size: 11px; white-space: nowrap }
 }
+
+@media (forced-colors: active) {
+  .from-top button[aria-current="step"] { background: Highlight; color: HighlightText }
+}
