@@ -1,0 +1,92 @@
+// A swimmer who gets the focus by keyboard is wholly in sight, with its name.
+import test_tabs { BoundingBox, BrowserTab, css, wait }
+import ../player { choose_heat, open_after, results }
+import ../rules/game { Move }
+import ../rules/wins { slow_narrows }
+
+with test_tabs
+
+type WindowSize = (Int, Int)
+
+// This puts all 24 in one chain.
+const chain: List<Move> = [
+  :heat([0, 1, 2, 3]), :heat([3, 4, 5, 6]), :heat([6, 7, 8, 9]), :heat([9, 10, 11, 12]),
+  :heat([12, 13, 14, 15]), :heat([15, 16, 17, 18]), :heat([18, 19, 20, 21]), :heat([21, 22, 23]),
+]
+
+fn open_in(window: WindowSize, moves: [Move]) -> BrowserTab {
+  tab = open_after(:narrows, moves)
+  tab.set_reduced_motion(true)
+  tab.resize(window.0, window.1)
+  tab
+}
+
+fn practice_from_step_8(window: WindowSize) -> BrowserTab {
+  tab = open_in(window, slow_narrows)
+  tab.click("Debrief")
+  choose_heat(tab, 9)
+  tab.click("Try from here")
+  tab
+}
+
+fn is_inside(box: BoundingBox, frame: BoundingBox) -> Bool {
+  frame.x <= box.x
+    and box.x + box.width <= frame.x + frame.width
+    and frame.y <= box.y
+    and box.y + box.height <= frame.y + frame.height
+}
+
+fn is_in_window(box: BoundingBox, window: WindowSize) -> Bool {
+  is_inside(box, BoundingBox { x: 0.0, y: 0.0, width: F64(window.0), height: F64(window.1) })
+}
+
+fn expect_focus_in_sight(tab: BrowserTab, window: WindowSize) {
+  frame = tab.bounding_box(css(".chart .scroller"))
+  covers = tab.bounding_boxes(css("#stage, #dossier, .toast"))
+  for part in tab.bounding_boxes(css(".token:focus, .token:focus :is(.name, .count)")) {
+    expect is_in_window(part, window) and is_inside(part, frame)
+    for cover in covers { expect not part.overlaps(cover) }
+  }
+}
+
+// Presses Tab through all 24 swimmers and back again, and looks at each.
+fn tab_through(tab: BrowserTab, window: WindowSize) {
+  tab.focus(css(".token[data-name=Aria]"))
+  tab.press("shift+tab")
+  for key in List.filled(24, "tab") + List.filled(23, "shift+tab") {
+    tab.press(key)
+    expect_focus_in_sight(tab, window)
+  }
+}
+
+test "Tab shows each swimmer wholly, where the diagram scrolls sideways" {
+  set_time_limit(120s)
+  (window, moves) = each(((360, 800), slow_narrows[..8]), ((1366, 768), chain[..]))
+  tab = open_in(window, moves)
+  expect tab.overflows_horizontally(css(".chart .scroller"))
+  tab_through(tab, window)
+}
+
+test "at 400% zoom, Tab shows each swimmer in a practice, and Swim! can still be pressed" {
+  set_time_limit(120s)
+  tab = practice_from_step_8((320, 256))
+  tab_through(tab, (320, 256))
+  for key in "enter tab enter shift+tab shift+tab shift+tab".words() { tab.press(key) }
+  expect tab.is_focused("Swim!") and is_in_window(tab.bounding_box("Swim!"), (320, 256))
+  tab.press("enter")
+  wait(3s)
+  expect results(tab).size == 9
+}
+
+test "a practice's label and buttons stay in sight beside the focus, if there's room" {
+  set_time_limit(120s)
+  window = each((320, 568), (568, 320))
+  tab = practice_from_step_8(window)
+  tab.focus(css(".token[data-name=Aria]"))
+  for _ in 1..24 {
+    tab.press("tab")
+    for box in tab.bounding_boxes(css("#practice, #stage button")) {
+      expect is_in_window(box, window)
+    }
+  }
+}
