@@ -1,6 +1,6 @@
 // A swimmer who gets the focus by keyboard is wholly in sight, with its name.
 import test_tabs { BoundingBox, BrowserTab, css, wait }
-import ../player { choose_heat, open_after, results }
+import ../player { choose_heat, open_after, results, save_key, saved_after }
 import ../rules/game { Move }
 import ../rules/wins { slow_narrows }
 
@@ -87,6 +87,74 @@ test "a practice's label and buttons stay in sight beside the focus, if there's 
     tab.press("tab")
     for box in tab.bounding_boxes(css("#practice, #stage button")) {
       expect is_in_window(box, window)
+    }
+  }
+}
+
+// These differ in the diagram's shape, and in what lies over it.
+type Scene = fresh | chained | debriefing | practicing_with_notice
+
+fn Scene.open(self, window: WindowSize) -> BrowserTab {
+  match self {
+    :fresh => open_in(window, [])
+    :chained => open_in(window, chain)
+    :debriefing => {
+      tab = open_in(window, slow_narrows)
+      tab.click("Debrief")
+      choose_heat(tab, 8)
+      tab
+    }
+    :practicing_with_notice => {
+      tab = practice_from_step_8(window)
+      damaged = saved_after(:narrows, slow_narrows).replace(`"narrows":2`, `"narrows":2.5`)
+      tab.store(:unsent, save_key, damaged)
+      wait(1s)
+      expect tab.count(css(".toast")) == 1 and tab.is_visible("Leave practice")
+      tab
+    }
+  }
+}
+
+// The shortest window of each of the page's layouts.
+fn each_window() -> WindowSize {
+  each((320, 256), (640, 256), (940, 256), (320, 600), (640, 600))
+}
+
+test "in any scene and at each of the page's layouts, Tab shows each swimmer wholly" {
+  set_time_limit(240s)
+  window = each_window()
+  tab_through(each(Scene.all).open(window), window)
+}
+
+test "the swimmer with the focus stays in sight as the diagram changes" {
+  set_time_limit(120s)
+  window = each((320, 256), (940, 256))
+  tab = Scene.debriefing.open(window)
+  tab.set_reduced_motion(each(false, true))
+  tab.press_in(css(".token[data-name=Fizz]"), "shift+tab")
+  tab.press("tab")
+  for key in "right right right left left left left".words() {
+    tab.press(key)
+    wait(1s)
+    expect_focus_in_sight(tab, window)
+  }
+}
+
+test "a swimmer in a practice's lanes or on its podium is in sight too, when it has the focus" {
+  set_time_limit(120s)
+  window = each_window()
+  tab = practice_from_step_8(window)
+  is_naming = each(false, true)
+  if is_naming { tab.press_in("Name the podium", "enter") }
+  for key in "a b c".words() { tab.press(key) }
+  tab.focus(css(".token[data-name=Aria]"))
+  var seen = 0
+  while seen < 3 {
+    tab.press("shift+tab")
+    if tab.count(css(":is(.starter, .holder):focus")) == 0 { continue }
+    seen += 1
+    for part in tab.bounding_boxes(css(":focus, :focus .name, :focus + .block b")) {
+      expect is_in_window(part, window)
     }
   }
 }
