@@ -22,6 +22,7 @@ It's written in Stet, whose pages are experimental, and it has only been tried i
 - A false call costs as much as a heat. Making par without the coach earns three pearls, coming within two of it earns two, and any other win earns one.
 - Par is the number of heats that the coach needs. It isn't always the fewest possible, and beating it is a fair thing to aim for.
 - The Current looks one heat ahead. It tries every order that fits, and takes the one that leaves the swimmers furthest from being ruled out. Among equals, it takes the one that puts the fewest pairs in order.
+- A swimmer who gets the focus by keyboard is scrolled wholly into sight, with its name, in any window from 320 by 256 up, and is followed if the diagram changes. If there's no room for it, a phone's caption stops sticking to the window's edge, and then so do the controls of a debrief or a practice, until the focus moves on.
 - With forced colors, as in a high-contrast theme, earned pearls are filled and the rest are outlines. The diagram's lines and rings take the theme's colors, a debrief's rings are solid and dashed as in their key, and the scenery goes.
 - Each round's moves and best pearls are saved in the browser, and outlast its being killed. Saved moves are replayed through the rules, and one that breaks them is ignored. So is a saved whole number of pearls that no win could earn. An edited save that keeps the rules is believed, since it cheats only its own player.
 - Tabs share one save. If another tab changes the open round, whatever is under way here is dropped, including an open question. A move or a yes that comes before the news is refused at no cost. Play in another round disturbs nothing.
@@ -136,7 +137,7 @@ Nothing stands in for a wrong result. A call that breaks a `require`, such as as
 - The pace's chart, a practice's score, and what ends a debrief or a practice. If the background worker can't be loaded, the page works out the paces itself, more slowly, and that was only tried by hand.
 - Which button arranges a heat, that the picks keep the order they were made in, that the results show an arranged heat and its mark, what a refusal and a win say, and that arranged heats leave the pace alone.
 - The diagram's lines lead from each swimmer to just those who are provably slower, and no two swimmers overlap.
-- All that the page shows, what its controls do, and that the open round's tab, the notice, a debrief's controls, a practice's label and buttons, and the swimmer with the focus are in sight. Page tests read back the results, badges, lines, rankings and sentences. In referee.tests, each round is played to its end, and what's shown is checked against a model that shares no code with the rules.
+- All that the page shows, what its controls do, and that the open round's tab, the notice, a debrief's controls, a practice's label and buttons, and the swimmer with the focus are in sight, at a few sizes of window for each layout. Page tests read back the results, badges, lines, rankings and sentences. In referee.tests, each round is played to its end, and what's shown is checked against a model that shares no code with the rules.
 - What shows with forced colors. test/forced_colors.py compares pictures of the pearls, the rings, the lines and each state that a view marks, in Chromium's emulation of a dark and a light theme.
 
 The proved rules have tests too. The evidence and the goals are compared with every ranking of a field of five, and the Current with every possible result on each round's own field and lanes.

@@ -42,7 +42,7 @@ main { display: grid; flex: 1 }
   gap: 12px;
 }
 
-/* This is how much of the window's top the stage can cover, which the focus is scrolled clear of. */
+/* This is how much of the window's top the stage can cover, which a heat with the focus is scrolled clear of. */
 .board:has(.pinned) { --stage-room: 150px }
 
 .stage { grid-area: stage }

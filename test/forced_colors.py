@@ -156,7 +156,7 @@ def open_checked_rebuttal(tab):
 SCENES = [open_win, open_step_4, open_chains, open_rebuttal, open_checked_rebuttal]
 
 # These only move things, or say what words beside them say too.
-NEEDLESS_STATES = {"later", "pinned", "practice", "racing", "won"}
+NEEDLESS_STATES = {"later", "loose", "pinned", "practice", "racing", "won"}
 
 # Gives a selector for one element of each kind that matches, has a box and isn't dimmed on purpose.
 SAMPLE = """selector => {

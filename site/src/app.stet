@@ -19,6 +19,7 @@ import ./views/masthead { Masthead }
 import ./views/rebuttal { RebuttalDialog }
 import ./views/scenery { Scenery }
 import ./views/sidebar { Brief, Results }
+import ./views/sight
 import ./views/stage { Stage }
 
 // The page saves no heat but the Current's, and no announcement that it hasn't judged.
@@ -77,7 +78,7 @@ view Page() {
   <div class="page dark" on.keydown={keys.press(event)}>
     <Scenery/>
     <Masthead/>
-    <main>
+    <main on.focusin={sight.follow_focus()} on.focusout={sight.follow_focus()}>
       <tabs.Panel id="rounds" class="board">
         <Brief/>
         <Stage/>

@@ -15,7 +15,8 @@
   .for-touch { display: inline }
 }
 
-.scroller { display: grid; flex: 1; overflow: auto hidden; padding-block: 0 10px }
+/* The padding has room for a name that's wider than its column. */
+.scroller { display: grid; flex: 1; overflow: auto hidden; margin-inline: -4px; padding: 0 4px 10px }
 
 .water {
   container-type: size;
@@ -125,8 +126,8 @@
 .token.named .disc { background: #6d6a3a; box-shadow: 0 0 0 3px var(--gold), 0 0 16px var(--gold) }
 .token.named .name { background: var(--gold); color: var(--deep); text-shadow: none }
 
-/* The focus is scrolled clear of the course, which sticks above, and a phone's caption below. */
-.token { scroll-margin-top: var(--stage-room, 0) }
+/* Scrolling to a swimmer takes in its name. */
+.token { scroll-margin: 8px 16px 20px }
 
 /* On a phone the diagram is turned on its side, with the fastest at the top. */
 @media (width < 640px) {
@@ -136,6 +137,7 @@
   .slow-end { display: none }
   .scroller { flex: none; padding-top: 4px }
   #dossier { position: sticky; bottom: 0; box-sizing: content-box; min-height: 3em; padding-bottom: var(--notice-room); border-radius: 10px; background: var(--deep) }
+  #dossier.loose { position: static }
   .water { min-width: calc(var(--rows) * 44px); min-height: 0; height: calc(var(--columns) * 66px) }
   .links g { transform: matrix(0, 1, 1, 0, 0, 0) }
   .bench { inset: 0 0 -10px var(--across) }
@@ -144,7 +146,6 @@
     --disc: clamp(30px, min(62cqh / var(--columns), 68cqw / var(--rows)), 72px);
     left: var(--across);
     top: var(--along);
-    scroll-margin-bottom: 80px;
   }
 }
 

@@ -10,7 +10,11 @@ import ../rules/goal { is_ruled_out }
 import ../rules/ranking { Swimmer, everyone }
 import ../wording
 import ./portrait { Portrait }
+import ./sight
 import ./spotlight
+
+// By then the transitions in chart.css have brought the swimmers to their new spots.
+const glide_time = 750ms
 
 live evidence = regatta.game.evidence
 live is_middle = regatta.round.goal == :middle
@@ -18,6 +22,14 @@ live roster = everyone(regatta.cast.size).sorted_by(swimmer => Int(regatta.cast[
 live layout = lay_out(@evidence, @roster)
 
 pub view Chart() {
+  task follow_layout {
+    restart on @layout
+
+    sight.follow_focus()
+    await sleep(glide_time)
+    sight.follow_focus()
+  }
+
   <section class="chart panel" aria-label="Who must be faster than whom">
     <Legend/>
     <div class="scroller">
@@ -36,7 +48,7 @@ pub view Chart() {
 }
 
 view Caption() {
-  <p id="dossier">
+  <p id="dossier" class.loose={sight.is_caption_loose}>
     if spotlight.swimmer is some(swimmer) {
       {wording.dossier(regatta.game, swimmer, regatta.names)}
     } else if @evidence.heats.is_empty() {

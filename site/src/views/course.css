@@ -34,7 +34,7 @@
 .stall { width: 46px; height: 16px; margin-right: 30px; border: 1.5px dashed #cffcff66; border-radius: 8px }
 
 .starter, .racer { --fins: running; position: absolute; z-index: 1; display: flex; align-items: center; gap: 8px }
-.starter { right: 26px; width: auto; height: 100%; min-height: 0; padding: 0; cursor: pointer; animation: arrive 0.25s ease-out }
+.starter { right: 26px; width: auto; height: 100%; min-height: 0; padding: 0; scroll-margin-block: 16px; cursor: pointer; animation: arrive 0.25s ease-out }
 .starter:hover .name { text-decoration: line-through }
 .name, .placing { font-size: 13px; font-weight: 600; white-space: nowrap }
 

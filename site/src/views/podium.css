@@ -27,7 +27,7 @@
   text-align: center;
 }
 
-.holder { width: auto; height: auto; margin-bottom: 4px; padding: 0; opacity: 1; cursor: pointer; animation: land 0.3s ease-out }
+.holder { width: auto; height: auto; margin-bottom: 4px; padding: 0; scroll-margin-bottom: 48px; opacity: 1; cursor: pointer; animation: land 0.3s ease-out }
 .won .holder { --fins: running; cursor: default; animation: cheer 0.5s ease-in-out calc(var(--tall) * -2s) infinite alternate }
 
 .vacancy {

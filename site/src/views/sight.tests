@@ -143,18 +143,24 @@ test "the swimmer with the focus stays in sight as the diagram changes" {
 test "a swimmer in a practice's lanes or on its podium is in sight too, when it has the focus" {
   set_time_limit(120s)
   window = each_window()
-  tab = practice_from_step_8(window)
+  tab = Scene.practicing_with_notice.open(window)
   is_naming = each(false, true)
   if is_naming { tab.press_in("Name the podium", "enter") }
-  for key in "a b c".words() { tab.press(key) }
-  tab.focus(css(".token[data-name=Aria]"))
+  for initial in "a b c".words() { tab.press(initial) }
+
+  // The course is reached from the top of the page, or from the foot of the diagram.
+  (start, key) = each(
+    (css("[role=tab][aria-selected=true]"), "tab"),
+    (css(".token[data-name=Aria]"), "shift+tab"),
+  )
+  tab.focus(start)
   var seen = 0
   while seen < 3 {
-    tab.press("shift+tab")
+    tab.press(key)
     if tab.count(css(":is(.starter, .holder):focus")) == 0 { continue }
     seen += 1
     for part in tab.bounding_boxes(css(":focus, :focus .name, :focus + .block b")) {
-      expect is_in_window(part, window)
+      expect is_in_window(part, window) and not part.overlaps(tab.bounding_box(css(".toast")))
     }
   }
 }

@@ -36,3 +36,7 @@
 @media (width < 940px) and (height >= 600px) {
   .stage, .stage.pinned { position: sticky; top: 0; z-index: 2; background: var(--deep) }
 }
+
+/* The swimmer with the focus comes first, whether it's on the course or in the diagram. */
+.stage.pinned:has(:global(.course :focus-visible), :global(.podium :focus-visible)) { top: 0 }
+#stage.loose { position: static }

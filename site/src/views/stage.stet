@@ -11,6 +11,7 @@ import ../wording
 import ./course { Course }
 import ./pearls { Pearls }
 import ./podium { Podium }
+import ./sight
 import ./step { NextHeats, StepControls }
 
 live message: Text = if regatta.game.is_won() and not practice.arranged.is_empty() {
@@ -34,6 +35,7 @@ pub view Stage() {
     id="stage"
     class="stage panel"
     class.pinned={debrief.step is not none}
+    class.loose={sight.is_stage_loose}
     class.practice={practice.is_on}
     aria-label={if debrief.is_shown { "Debrief" } else { "The course" }}
     tabindex="-1"
