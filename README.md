@@ -99,7 +99,7 @@ These hold for any heats. A ranking *fits* if it has the whole field with no tie
 | A game that's rewound to a step has just the heats up to that step, with no false calls, coaching or win. | `Game.rewound` |
 | Following the coach against the Current gives a proved answer when the heats run reach the pace, and no sooner. It never takes more. | `pace_of` |
 | The pace is never less than the heats run, and equals them just when there's a proved answer. | `pace_of` |
-| A heat is marked just when it moved the pace, and by that amount. The mark is luck just when the heat and the coach's are the same size, and nobody in either had raced. | `mark_of` |
+| Given how far a heat moved the pace, its mark has that amount, and there's none if the pace stayed. The mark is luck just when the heat and the coach's are the same size, and nobody in either had raced. | `mark_of` |
 | An arranged heat is added in exactly the order given, and is marked. It adds no false call, and no later move changes its order or its mark. No other heat is marked. | `PracticeGame` |
 | An order for a heat that can be run is refused just when no ranking fits both it and the earlier heats. A refusal changes nothing in the game. | `PracticeGame.arrange`, `clash` |
 
@@ -149,8 +149,8 @@ The proved rules have tests too. The evidence and the goals are compared with ev
 | rules/ | Rankings, evidence, goals, the Current, the coach, the pace, a heat's mark and arranged heats, with no vars or views |
 | rules/proofs/ | Lemmas, and functions that only proofs use |
 | diagram/ | Where the diagram's swimmers and lines go |
-| progress, regatta, announcing, coaching, debrief, practice, controls, keys | The page's state, and what changes it |
+| progress, regatta, announcing, coaching, question, debrief, practice, controls, keys | The page's state, and what changes it |
 | cast, logbook, wording | The creatures, the saved data and the sentences |
-| views/ | The markup, each file with its styles |
+| views/ | The markup, each file with its styles, and the scrolling that keeps the focus in sight |
 
 The page uses Stet's look, dialogs, tabs and shortcuts, and a toast for a damaged save. It leaves out extra/zoomable, since the diagram is made of buttons and fits itself to the window, and dragging it would fight with scrolling on a phone. It leaves out tooltips, and toasts for news of the game, since they would cover the diagram, and has a line of text for each of those jobs. The results are a plain numbered list, with nothing for extra/data_table to sort or filter. Stet has no part for charts, so the pace's is plain SVG.
