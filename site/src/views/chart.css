@@ -126,8 +126,9 @@
 .token.named .disc { background: #6d6a3a; box-shadow: 0 0 0 3px var(--gold), 0 0 16px var(--gold) }
 .token.named .name { background: var(--gold); color: var(--deep); text-shadow: none }
 
-/* Scrolling to a swimmer takes in its name. */
+/* Scrolling to a swimmer takes in its name, and it doesn't then glide out of sight. */
 .token { scroll-margin: 8px 16px 20px }
+.token:focus-visible { transition: none }
 
 /* On a phone the diagram is turned on its side, with the fastest at the top. */
 @media (width < 640px) {

@@ -13,9 +13,6 @@ import ./portrait { Portrait }
 import ./sight
 import ./spotlight
 
-// By then the transitions in chart.css have brought the swimmers to their new spots.
-const glide_time = 750ms
-
 live evidence = regatta.game.evidence
 live is_middle = regatta.round.goal == :middle
 live roster = everyone(regatta.cast.size).sorted_by(swimmer => Int(regatta.cast[swimmer]))
@@ -25,8 +22,6 @@ pub view Chart() {
   task follow_layout {
     restart on @layout
 
-    sight.follow_focus()
-    await sleep(glide_time)
     sight.follow_focus()
   }
 
