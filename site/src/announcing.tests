@@ -1,6 +1,7 @@
 import test_tabs { css, open_tab, wait }
 import ./player {
-  call_out, figure, pick, picked, race, race_groups_and_winners, results, win_the_cup,
+  call_out, field, figure, open_round, pick, picked, race, race_groups_and_winners, results,
+  win_the_cup,
 }
 
 with test_tabs
@@ -90,4 +91,30 @@ test "a double click on Announce doesn't skip past a win" {
   pick(tab, "{winner} {last[0]} {last[1]}")
   tab.double_click("Announce!")
   expect figure(tab, "message") == "Proved in 7 heats. That's par."
+}
+
+test "once every place is named, another pick takes the last one" {
+  tab = open_tab("/")
+  tab.click("Name the podium")
+  pick(tab, "Aria Bobbin Conga Delphi")
+  expect tab.texts(css(".block")) == ["1st Aria", "2nd Bobbin", "3rd Delphi"]
+  expect figure(tab, "message") == "It only counts if no other answer fits the results."
+
+  open_round(tab, "rock_pool")
+  tab.click("Name the middle")
+  names = field(tab)
+  pick(tab, names[..2].join(" "))
+  expect tab.texts(css(".block")) == ["5th {names[1]}"]
+}
+
+test "a false call with no heats has none to check, and can be washed away" {
+  tab = open_tab("/")
+  call_out(tab, "Aria Bobbin Conga")
+  expect figure(tab, "objection").starts_with("With no heats run, this ranking is as good as any")
+  expect tab.count(css(".checks")) == 0
+  tab.click("Back to the heats")
+  tab.click("Start over")
+  expect figure(tab, "false-calls") == "1"
+  tab.click("Wash them away")
+  expect figure(tab, "false-calls") == "" and tab.is_disabled("Start over")
 }

@@ -1,5 +1,5 @@
 import test_tabs { css, open_blank_tab, open_tab, wait }
-import ./player { badge, figure, has_link, pick, picked, race, results, ruled_out }
+import ./player { badge, call_out, field, figure, has_link, pick, picked, race, results, ruled_out }
 
 with test_tabs
 
@@ -157,4 +157,17 @@ test "with reduced motion a result comes at once, and the course has the winner 
   [order] = results(tab) else panic("there should be one heat")
   lefts = order.map(name => tab.bounding_box(css(".racer [data-creature={name}]")).x)
   expect lefts[0] < lefts[1] < lefts[2]
+}
+
+test "five groups, their winners and those still in it win The Kelp Cup in par" {
+  tab = open_tab("/")
+  winners = field(tab).chunks(5).map(group => race(tab, group.join(" "))[0])
+  expect results(tab)[4].sorted() == ["Udon", "Vela", "Wisp", "Xeno"]
+  fastest = race(tab, winners.join(" "))[0]
+  expect figure(tab, "contenders") == "6"
+  out = ruled_out(tab)
+  last = race(tab, field(tab).filter(name => name != fastest and not out.has(name)).join(" "))
+  call_out(tab, "{fastest} {last[0]} {last[1]}")
+  expect figure(tab, "message") == "Proved in 7 heats. That's par."
+  expect tab.count(css(".bar .earned")) == 3
 }

@@ -39,3 +39,15 @@ test "a reload doesn't undo coaching, and a fresh attempt does" {
   _ = win_the_cup(tab)
   expect tab.count(css("[data-round=kelp_cup] .earned")) == 3
 }
+
+test "Escape turns the coach down, and a yes fills the lanes and counts as a move" {
+  tab = open_tab("/")
+  pick(tab, "Aria")
+  tab.click("Coach")
+  tab.press("escape")
+  expect picked(tab) == ["Aria"] and tab.is_disabled("Start over")
+  tab.click("Coach")
+  tab.click("Yes, coach me")
+  expect picked(tab).size == 5 and figure(tab, "message") == "The coach would race these."
+  expect not tab.is_disabled("Start over")
+}

@@ -1,7 +1,9 @@
 import test_tabs { css, open_tab, wait }
 import ./player {
-  badge, call_out, field, figure, open_round, pick, picked, race, results, ruled_out, win_the_cup,
+  badge, call_out, field, figure, open_after, open_round, pick, picked, race, results, ruled_out,
+  win_the_cup,
 }
+import ./rules/wins { won_by_coach }
 
 with test_tabs
 
@@ -97,4 +99,21 @@ test "a race that was left behind doesn't hold up the next round" {
   open_round(tab, "narrows")
   pick(tab, "Aria Bobbin")
   expect figure(tab, "message") == "There's room for 2 more." and not tab.is_disabled("Swim!")
+}
+
+test "beginning an announcement drops the picks, and backing out doesn't bring them back" {
+  tab = open_tab("/")
+  pick(tab, "Aria")
+  expect figure(tab, "message") == "It takes at least two to race."
+  pick(tab, "Bobbin Conga Delphi Eddy")
+  expect figure(tab, "message") == "The lanes are full. Send them off!"
+  for button in ["Name the podium", "Not yet"] {
+    tab.click(button)
+    expect picked(tab).is_empty()
+  }
+}
+
+test "the last round's win has no next round" {
+  tab = open_after(:deep_middle, won_by_coach(:deep_middle))
+  expect tab.texts(css(".bar button")) == ["Debrief", "Play again"]
 }

@@ -276,3 +276,14 @@ test "after 300 heats in The Deep Middle, the open step's pace comes first and t
   wait(10s)
   expect marks(tab) == List.filled_by(290, at => "{at + 8} cost 1")
 }
+
+test "on a round's tab, the arrow keys change the round and end the debrief" {
+  tab = open_debrief(:narrows, slow_narrows)
+  choose_heat(tab, 5)
+  expect figure(tab, "step") == "Step 4 of 12"
+  tab.press_in(css("[role=tab][aria-selected=true]"), "right")
+  expect tab.texts(css(".brief h2")) == ["The Needle"] and figure(tab, "step") == ""
+  tab.press("left")
+  expect tab.texts(css(".brief h2")) == ["The Narrows"] and figure(tab, "step") == ""
+  expect figure(tab, "message") == "Proved in 12 heats. That's 2 over par."
+}

@@ -156,3 +156,17 @@ test "an earlier release's save is carried on from, and doesn't come back after 
   // It's left for that release to find, after a rollback.
   expect tab.stored(:local, "heats-in-the-kelp") == old_save
 }
+
+// It's written out, so that a renamed field or move can't change it along with the page.
+test "a save with every kind of move opens, and is written back as the very same text" {
+  save = `{"last_round":"rock_pool","attempts":{"rock_pool":{"seed":1,"moves":["hint",{"heat":[0,1,2,3]},{"announcement":[4]},{"heat":[3,4,5,6]},{"heat":[6,7,8]},{"announcement":[4]}]}},"pearls":{"rock_pool":2}}`
+  tab = open_tab("/")
+  tab.store(:unsent, "heats-in-the-kelp", save)
+  tab.reload()
+  expect tab.texts(css(".block")) == ["5th Ripple"] and tab.count(css(".bar .earned")) == 2
+  expect figure(tab, "message") == "Proved in 3 heats and 1 false call. That's par, with coaching."
+  open_round(tab, "needle")
+  expect tab.stored(:unsent, "heats-in-the-kelp") != save
+  open_round(tab, "rock_pool")
+  expect tab.stored(:unsent, "heats-in-the-kelp") == save
+}
