@@ -2,6 +2,7 @@
 import ./regatta
 import ./rules/goal { refute }
 import ./rules/ranking { Ranking, Swimmer }
+import ./showing
 
 pub data Rebuttal { named: List<Swimmer>, ranking: Ranking }
 
@@ -40,7 +41,7 @@ pub fn announce() {
   if not @is_ready { return }
   called = copy @named
   answer = refute(regatta.game.evidence, regatta.round.goal, called)
-  if not regatta.record(:announcement(called)) { return }
+  if not showing.play(:announcement(called)) { return }
   @rebuttal = answer.map(ranking => Rebuttal { named: called, ranking })
   @steps = []
 }

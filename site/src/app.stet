@@ -3,10 +3,8 @@ import widgets/tabs
 import widgets/toasts
 import ./announcing
 import ./coaching
-import ./debrief
 import ./keys
 import ./logbook { Logbook }
-import ./practice
 import ./progress { Seen }
 import ./question
 import ./regatta
@@ -14,6 +12,7 @@ import ./rules/coach { suggest }
 import ./rules/current { decide }
 import ./rules/goal { refute }
 import ./rules/practice_game { PracticeGame }
+import ./showing
 import ./views/chart { Chart }
 import ./views/masthead { Masthead }
 import ./views/rebuttal { RebuttalDialog }
@@ -32,7 +31,7 @@ claim before Logbook.record(_, round, attempt, move) {
 }
 
 // A practice's ordinary moves have the same Current and the same judge.
-claim before practice.play(move) {
+claim before PracticeGame.play(_, move) {
   match move {
     :heat(heat) => any decide returned decided { decided == heat }
     :announcement(named) => any refute(_, _, judged) returned _ { judged == named }
@@ -41,12 +40,12 @@ claim before practice.play(move) {
 }
 
 // Its only other heats are arranged ones, which have just the order that was picked.
-claim never uses PracticeGame.play except [practice.play]
-claim never uses PracticeGame.arrange except [practice.arrange]
-claim before practice.arrange(order) { order == regatta.picks }
+claim never uses PracticeGame.play except [showing.play]
+claim never uses PracticeGame.arrange except [showing.arrange]
+claim before showing.arrange(order) { order == regatta.picks }
 
-// Nothing is saved during a debrief, which stays open beneath a practice.
-claim before progress.change(_) { debrief.step is none }
+// Nothing is saved during a debrief or a practice.
+claim before progress.change(_) { showing.mode is :real }
 claim never uses Storage.set except [progress.change]
 
 // The coach only speaks once the attempt is marked as coached, or is won.

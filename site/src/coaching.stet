@@ -24,7 +24,7 @@ pub action ask() {
     if not progress.record(:hint, agreed) { return }
   }
 
-  if suggest(regatta.latest.evidence, progress.round) is some(lineup) {
+  if suggest(regatta.game.evidence, progress.round) is some(lineup) {
     regatta.propose(lineup, "The coach would race these.")
   } else {
     regatta.propose(

@@ -1,18 +1,23 @@
 // What the player can do that touches both the heats and the announcement.
 import ./announcing
 import ./coaching
-import ./debrief
-import ./practice
 import ./progress
 import ./question
 import ./regatta
 import ./rules/ranking { Swimmer }
 import ./rules/round { Round }
+import ./showing
 
 pub live chosen: List<Swimmer> = if announcing.is_open { announcing.named } else { regatta.picks }
 
+pub live can_start_over = match showing.mode {
+  :real => not progress.attempt.moves.is_empty()
+  :debrief(_) => false
+  :practice(step, played) => played.game != step.game
+}
+
 pub fn choose(swimmer: Swimmer) {
-  if regatta.game.is_won() or debrief.is_shown { return }
+  if regatta.game.is_won() or showing.mode is :debrief(_) { return }
   if announcing.is_open { announcing.toggle(swimmer) } else { regatta.toggle(swimmer) }
 }
 
@@ -25,7 +30,7 @@ pub fn go_to(round: Round) {
 pub action start_over() {
   skip if running
 
-  if practice.is_on {
+  if showing.mode is :practice(_, _) {
     begin_practice()
     return
   }
@@ -42,27 +47,29 @@ pub action start_over() {
     accept: "Wash them away",
     decline: decline,
   ) else return
-  clear_stage()
   progress.start_over(agreed)
+  clear_stage()
 }
 
 pub fn begin_practice() {
   clear_stage()
-  practice.begin()
+  showing.begin_practice()
 }
 
 pub fn leave_practice() {
   clear_stage()
-  practice.end()
+  showing.leave_practice()
 }
 
 // Drops all that's about the open attempt and isn't saved.
 pub fn leave_attempt() {
+  claim showing.mode is :real
+
   // An open question goes with the action that's waiting for its answer.
   start_over.stop()
   coaching.ask.stop()
-  leave_practice()
-  debrief.close()
+  clear_stage()
+  showing.show_real()
 }
 
 // A half-made heat or announcement means nothing once the game under it has changed.

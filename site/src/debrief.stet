@@ -1,42 +1,35 @@
 // Looking back over a won round, a heat at a time. Nothing here is saved.
 import worker
-import ./practice
 import ./progress
 import ./rules/coach { suggest }
 import ./rules/evidence { Heat }
-import ./rules/game { Game }
 import ./rules/pace { pace_of }
 import ./rules/ranking { Swimmer }
-
-// The number of heats that had been run at the step that's shown. It's none outside a debrief.
-pub var step: Int? = none
+import ./showing
 
 // There's one for each step, which is none until it has been worked out.
 pub var paces: List<Int?> = []
 
-live is_open = @step is not none
-
-// A practice hides the debrief that it came from.
-pub live shown_step: Int? = if practice.is_on { none } else { @step }
-pub live is_shown = @shown_step is not none
 pub live heats: List<Heat> = progress.game.evidence.heats
 
-// The game as it stood at the step.
-pub live game: Game? = @step.map(step => progress.game.rewound(step))
-
 // The heat that was run next, if there was one.
-pub live next_heat: Heat = if @shown_step is some(step) { @heats.get(step) else [] } else { [] }
-
-// This is empty if the answer was already proved.
-pub live coach_heat: List<Swimmer> = if @is_shown and progress.is_won() and @game is some(game) {
-  suggest(game.evidence, game.round) else []
+pub live next_heat: Heat = if showing.mode is :debrief(step) {
+  @heats.get(step.number) else []
 } else {
   []
 }
 
-// A long round's paces take many seconds, so they're found off the page's thread.
+// This is empty if the answer was already proved.
+pub live coach_heat: List<Swimmer> = if showing.mode is :debrief(step) and progress.is_won() {
+  suggest(step.game.evidence, step.game.round) else []
+} else {
+  []
+}
+
+// A long round's paces take many seconds, so they're found off the page's thread. That goes on
+// during a practice.
 task find_paces {
-  run while @is_open
+  run while showing.mode is not :real
 
   if not progress.is_won() { panic("only a win has a debrief") }
   won = copy progress.game
@@ -51,7 +44,11 @@ task find_paces {
 
 // The first step with no pace yet, from the one that's shown onward, and then from the start.
 fn most_wanted() -> Int? {
-  from = try @step
+  from = match showing.mode {
+    :real => return none
+    :debrief(step) | :practice(step, _) => step.number
+  }
+
   @paces[from..].find(none).map(offset => from + offset) else @paces.find(none)
 }
 
@@ -59,17 +56,17 @@ fn most_wanted() -> Int? {
 pub fn rise_after(step: Int) -> Int? { (try try @paces.get(step + 1)) - (try @paces[step]) }
 
 pub fn open() {
-  if not progress.is_won() or @is_open { return }
-  @step = 0
+  if showing.mode is not :real or not progress.game.is_won() { return }
+  showing.show_step(0)
   @paces = List.filled(@heats.size + 1, none)
 }
 
-pub fn close() { @step = none }
-
 pub fn go_to(target: Int) {
-  if @is_shown and 0 <= target <= @heats.size { @step = target }
+  if showing.mode is :debrief(step) and target != step.number and 0 <= target <= @heats.size {
+    showing.show_step(target)
+  }
 }
 
 pub fn move_by(steps: Int) {
-  if @step is some(step) { go_to(step + steps) }
+  if showing.mode is :debrief(step) { go_to(step.number + steps) }
 }

@@ -5,6 +5,7 @@ import ./controls
 import ./debrief
 import ./regatta
 import ./rules/ranking { Swimmer, everyone }
+import ./showing
 
 type Shortcut = choose(Swimmer) | back_out | step(Int)
 
@@ -17,7 +18,7 @@ live commands = everyone(regatta.names.size)
 
 // Outside a debrief, the arrow keys are left to scroll.
 fn step_commands() -> List<shortcuts.Command<Shortcut>> {
-  if not debrief.is_shown { return [] }
+  if showing.mode is not :debrief(_) { return [] }
   [
     shortcuts.Command { id: :step(-1), label: "Previous step", keys: "left" },
     shortcuts.Command { id: :step(1), label: "Next step", keys: "right" },
@@ -45,7 +46,7 @@ pub fn press(event: KeyEvent) {
       Window.focus("stage")
     }
     :step(steps) => debrief.move_by(steps)
-    :back_out if debrief.is_shown => debrief.close()
+    :back_out if showing.mode is :debrief(_) => showing.show_real()
     :back_out => if announcing.is_open { announcing.cancel() } else { regatta.clear_picks() }
   }
 }

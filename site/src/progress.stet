@@ -2,7 +2,6 @@
 import storage
 import widgets/toasts
 import ./controls
-import ./debrief
 import ./logbook { Attempt, Logbook, is_damaged, read_save }
 import ./rules/game { Game, Move }
 import ./rules/round { Round }
@@ -85,14 +84,12 @@ pub fn open(next: Round) {
 
 // Returns false if another tab turns out to have changed `target`. The move then doesn't count.
 pub fn record(move: Move, target: Seen) -> Bool {
-  if debrief.step is not none { panic("a debrief saves no move") }
   counts = change(it => it.record(target.round, target.attempt, move))
   if counts { @staged = @attempt }
   counts
 }
 
 pub fn start_over(target: Seen) {
-  if debrief.step is not none { panic("a debrief washes nothing away") }
   seed = new_seed()
   change(it => it.start_over(target.round, target.attempt, seed))
   @staged = @attempt

@@ -1,13 +1,12 @@
 // The game as the page shows it, and the heat that's being picked or swum.
 import ./cast { Creature, draw }
-import ./debrief
-import ./practice
 import ./progress
 import ./rules/current { decide }
 import ./rules/evidence { Heat }
-import ./rules/game { Game, Move }
+import ./rules/game { Game }
 import ./rules/ranking { Swimmer }
 import ./rules/round { Round }
+import ./showing
 import ./wording
 
 // The animations in views/course.css take this long.
@@ -30,20 +29,17 @@ pub live names: List<Text> = @cast.map(creature => creature.title)
 pub live is_racing = swim.running
 
 // The game that's on the stage, with the result of any race that's under way.
-pub live latest: Game = practice.game else (debrief.game else progress.game)
+live latest: Game = match showing.mode {
+  :real => progress.game
+  :debrief(step) => step.game
+  :practice(_, played) => played.game
+}
 
 // A result is saved as its race starts, so a reload can't dodge it, but it's not shown until the
 // finish.
 pub live game: Game = if @is_racing and @race is some(race) { race.before } else { @latest }
 
 pub live can_race = not @is_racing and @game.can_race(@picks)
-
-// Makes a move in the practice, or else in the real attempt. Returns false if it doesn't count.
-pub fn record(move: Move) -> Bool {
-  if not practice.is_on { return progress.record(move, progress.seen) }
-  practice.play(move)
-  true
-}
 
 // Stops any race, and leaves the course empty.
 pub fn clear_course() {
@@ -87,7 +83,7 @@ pub action swim(is_arranged: Bool = false) {
   }
 
   heat = if is_arranged { copy @picks } else { decide(before.evidence, @round.goal, @picks) }
-  counts = if is_arranged { practice.arrange(heat) } else { record(:heat(heat)) }
+  counts = if is_arranged { showing.arrange(heat) } else { showing.play(:heat(heat)) }
   if not counts { return }
   @race = Race { lanes: @picks, heat, before }
   @picks = []

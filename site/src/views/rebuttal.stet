@@ -1,8 +1,8 @@
 // The answer to a premature announcement: a whole ranking, which can be checked against each heat.
 import widgets/dialog
 import ../announcing { Rebuttal }
-import ../practice
 import ../regatta
+import ../showing
 import ../wording { ordinal }
 import ./portrait { Portrait }
 
@@ -13,7 +13,7 @@ pub view RebuttalDialog(rebuttal: Rebuttal) {
   live first = regatta.round.goal.first_place(regatta.round.size)
 
   <dialog.AlertDialog class="rebuttal" aria-label="Not so fast" on.close={announcing.cancel()}>
-    if practice.is_on { <span class="practice-tag">"Practice"</span> }
+    if showing.mode is :practice(_, _) { <span class="practice-tag">"Practice"</span> }
     <h2 tabindex="-1" autofocus>"Not so fast!"</h2>
     <p id="objection">
       {wording.objection(regatta.game, rebuttal.named, rebuttal.ranking, regatta.names)}

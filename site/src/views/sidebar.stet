@@ -3,10 +3,9 @@ import browser
 import ../announcing
 import ../controls
 import ../debrief
-import ../practice
-import ../progress
 import ../regatta
 import ../rules/goal { contenders }
+import ../showing
 import ../wording
 import ./cost { Cost }
 import ./pace { PaceChart }
@@ -16,7 +15,7 @@ pub view Brief() {
 
   <section class="brief panel">
     <h2>{@round.title}</h2>
-    if not debrief.is_shown { <p>{wording.mission(@round)}</p> }
+    if showing.mode is not :debrief(_) { <p>{wording.mission(@round)}</p> }
     <dl>
       <div><dt>"Heats"</dt><dd id="heats">"{regatta.game.evidence.heats.size}"</dd></div>
       if regatta.game.false_calls > 0 {
@@ -30,8 +29,8 @@ pub view Brief() {
         <dd id="contenders">"{contenders(regatta.game.evidence, @round.goal).size}"</dd>
       </div>
     </dl>
-    if debrief.shown_step is some(step) {
-      <PaceChart step={step}/>
+    if showing.mode is :debrief(step) {
+      <PaceChart step={step.number}/>
     } else {
       <button class="announce" disabled={not announcing.can_begin} on.click={announcing.begin()}>
         "Name the {@round.goal.name}"
@@ -42,7 +41,11 @@ pub view Brief() {
 
 pub view Results() {
   <section class="results panel">
-    if debrief.shown_step is some(step) { <DebriefedHeats step={step}/> } else { <HeatsSoFar/> }
+    if showing.mode is :debrief(step) {
+      <DebriefedHeats step={step.number}/>
+    } else {
+      <HeatsSoFar/>
+    }
   </section>
 }
 
@@ -87,9 +90,7 @@ view HeatsSoFar() {
     <h2>"Results"</h2>
     <button
       class="ghost small"
-      disabled={
-        if practice.is_on { not practice.has_moves } else { progress.attempt.moves.is_empty() }
-      }
+      disabled={not controls.can_start_over}
       on.click={controls.start_over()}
     >
       "Start over"
@@ -107,7 +108,9 @@ view HeatsSoFar() {
       for number, heat in @heats key number {
         <li>
           <span class="finish">{wording.finish(heat, regatta.names)}</span>
-          if practice.arranged.has(number) { " " <span class="arranged">"arranged"</span> }
+          if showing.mode is :practice(_, played) and played.arranged.has(number) {
+            " " <span class="arranged">"arranged"</span>
+          }
         </li>
       }
     </ol>

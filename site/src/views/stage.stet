@@ -4,9 +4,10 @@ import ../coaching
 import ../controls
 import ../debrief
 import ../keys
-import ../practice
 import ../progress
 import ../regatta
+import ../rules/practice_game { PracticeGame }
+import ../showing
 import ../wording
 import ./course { Course }
 import ./pearls { Pearls }
@@ -14,63 +15,66 @@ import ./podium { Podium }
 import ./sight
 import ./step { NextHeats, StepControls }
 
-live message: Text = if regatta.game.is_won() and not practice.arranged.is_empty() {
-  wording.arranged_victory(regatta.game, practice.arranged.size)
-} else if regatta.game.is_won() and practice.is_on {
-  wording.practice_victory(regatta.game, progress.game)
-} else if regatta.game.is_won() {
-  wording.victory(regatta.game)
-} else if announcing.is_open {
-  wording.announcing_prompt(regatta.round, announcing.steps)
-} else if regatta.is_racing {
-  "They're off!"
-} else if not regatta.notice.is_empty() {
-  regatta.notice
-} else {
-  wording.lineup_prompt(regatta.game, regatta.picks)
+// How far the real attempt or the practice has got. The message and the buttons both follow this.
+type Phase = picking | racing | announcing | real_win | practice_win(PracticeGame)
+
+live phase: Phase = match showing.mode {
+  :real if regatta.game.is_won() => :real_win
+  :practice(_, played) if regatta.game.is_won() => :practice_win(played)
+  _ if announcing.is_open => :announcing
+  _ if regatta.is_racing => :racing
+  else => :picking
+}
+
+live message: Text = match @phase {
+  :picking if regatta.notice.is_empty() => wording.lineup_prompt(regatta.game, regatta.picks)
+  :picking => regatta.notice
+  :racing => "They're off!"
+  :announcing => wording.announcing_prompt(regatta.round, announcing.steps)
+  :real_win => wording.victory(regatta.game)
+  :practice_win(played) if played.arranged.is_empty() =>
+    wording.practice_victory(played.game, progress.game)
+  :practice_win(played) => wording.arranged_victory(played.game, played.arranged.size)
 }
 
 pub view Stage() {
   <section
     id="stage"
     class="stage panel"
-    class.pinned={debrief.step is not none}
+    class.pinned={showing.mode is not :real}
     class.loose={sight.is_stage_loose}
-    class.practice={practice.is_on}
-    aria-label={if debrief.is_shown { "Debrief" } else { "The course" }}
+    class.practice={showing.mode is :practice(_, _)}
+    aria-label={if showing.mode is :debrief(_) { "Debrief" } else { "The course" }}
     tabindex="-1"
     on.keydown.enter={keys.confirm(event)}
   >
-    if debrief.shown_step is some(step) {
-      <NextHeats step={step}/>
-      <StepControls step={step}/>
+    if showing.mode is :debrief(step) {
+      <NextHeats step={step.number}/>
+      <StepControls step={step.number}/>
     } else {
-      if regatta.game.is_won() or announcing.is_open { <Podium/> } else { <Course/> }
+      if @phase is :picking | :racing { <Course/> } else { <Podium/> }
       <Bar/>
-      if practice.is_on { <PracticeLabel/> }
+      if showing.mode is :practice(step, _) { <PracticeLabel step={step.number}/> }
     }
   </section>
 }
 
 view Bar() {
   <div class="bar">
-    if regatta.game.is_won() and not practice.is_on { <Pearls count={regatta.game.pearls()}/> }
+    if @phase is :real_win { <Pearls count={regatta.game.pearls()}/> }
     <p id="message" role="status">{@message}</p>
-    if announcing.is_open {
-      <AnnouncingButtons/>
-    } else if regatta.game.is_won() and practice.is_on {
-      <button class="primary" on.click={controls.start_over()}>"Play again"</button>
-    } else if regatta.game.is_won() {
-      <VictoryButtons/>
-    } else {
-      <HeatButtons/>
+    match @phase {
+      :picking | :racing => <HeatButtons/>
+      :announcing => <AnnouncingButtons/>
+      :real_win => <VictoryButtons/>
+      :practice_win(_) => <button class="primary" on.click={controls.start_over()}>
+        "Play again"
+      </button>
     }
   </div>
 }
 
-view PracticeLabel() {
-  step = debrief.step else return
-
+view PracticeLabel(step: Int) {
   <div class="practice-label">
     <p id="practice">
       <b>"Practice"</b>
@@ -86,7 +90,7 @@ view HeatButtons() {
   <button class="ghost" disabled={regatta.picks.is_empty()} on.click={regatta.clear_picks()}>
     "Clear"
   </button>
-  if practice.is_on {
+  if showing.mode is :practice(_, _) {
     <button
       class="arrange"
       disabled={not regatta.can_race}

@@ -4,6 +4,7 @@ import ../controls
 import ../debrief
 import ../regatta
 import ../rules/ranking { Swimmer }
+import ../showing
 import ./cost { Cost }
 import ./portrait { Portrait }
 
@@ -66,7 +67,7 @@ pub view StepControls(step: Int) {
         <Icon name={icons.chevron_right}/>
       </button>
     </div>
-    <button class="ghost" on.click={debrief.close()}>"Close debrief"</button>
+    <button class="ghost" on.click={showing.show_real()}>"Close debrief"</button>
     <button class="primary" on.click={controls.begin_practice()}>"Try from here"</button>
   </div>
 }
