@@ -1,8 +1,9 @@
 // Heats that finish in the order that they were picked in.
 import test_tabs { BrowserTab, css, wait }
+import ./planting { in_narrows, names_of, open_after, saved_text }
 import ./player {
-  announce_those_left, badge, call_out, figure, has_link, in_narrows, names_of, open_after, pick,
-  picked, play_again, race, results, ruled_out, save_key, try_from_step_4,
+  announce_those_left, badge, call_out, figure, has_link, pick, picked, play_again, race, results,
+  ruled_out, try_from_step_4,
 }
 import ./rules/wins { quick_half_tide, slow_narrows }
 
@@ -135,7 +136,7 @@ test "starting over or leaving drops the arranged heats, even one that's being s
 test "a win with an arranged heat is compared with nothing, and leaves no trace after Play again" {
   set_time_limit(120s)
   tab = open_after(:narrows, slow_narrows)
-  saved = tab.stored(:unsent, save_key)
+  saved = saved_text(tab)
   try_from_step_4(tab)
   arrange(tab, in_narrows([13, 14, 15, 0]))
   swim_the_coachs_heats(tab)
@@ -158,7 +159,7 @@ test "a win with an arranged heat is compared with nothing, and leaves no trace 
     == "Practice won in 10 heats. That's par, and 2 better than your real score of 12."
   tab.click("Leave practice")
   expect figure(tab, "step") == "Step 4 of 12" and figure(tab, "pace") == "10"
-  expect tab.stored(:unsent, save_key) == saved
+  expect saved_text(tab) == saved
 }
 
 test "announcements are judged by the arranged heats, and a win under par earns nothing" {
@@ -166,7 +167,7 @@ test "announcements are judged by the arranged heats, and a win under par earns 
 
   // The two false calls leave a pearl still to be earned.
   tab = open_after(:half_tide, [:announcement([1]), :announcement([2])] + quick_half_tide)
-  saved = tab.stored(:unsent, save_key)
+  saved = saved_text(tab)
   tab.click("Debrief")
   tab.click("Try from here")
   heats: List<List<Int>> = [[14, 13, 12, 11], [11, 10, 9, 8], [8, 7, 6, 5], [5, 4, 3, 2]]
@@ -183,7 +184,7 @@ test "announcements are judged by the arranged heats, and a win under par earns 
   call_out(tab, middle)
   expect figure(tab, "message") == "Practice won in 5 heats and 1 false call, with 5 arranged."
   expect marked(tab) == [1, 2, 3, 4, 5] and tab.count(css("[data-round=half_tide] .earned")) == 2
-  expect tab.stored(:unsent, save_key) == saved
+  expect saved_text(tab) == saved
 }
 
 test "a real attempt has no button to arrange a heat" {

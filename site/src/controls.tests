@@ -1,7 +1,7 @@
 import test_tabs { css, open_tab, wait }
+import ./planting { open_after }
 import ./player {
-  badge, call_out, field, figure, open_after, open_round, pick, picked, race, results, ruled_out,
-  win_the_cup,
+  badge, call_out, field, figure, open_round, pick, picked, race, results, ruled_out, win_the_cup,
 }
 import ./rules/wins { won_by_coach }
 

@@ -1,12 +1,11 @@
 // What the page does with a save that it can't read in full.
 import random
-import test_tabs { BrowserTab, css, open_tab, wait }
+import test_tabs { BrowserTab, TabStorageArea, css, open_tab, wait }
+import ./planting { open_with, plant, reload_with, saved_text }
 import ./player { open_round, race, results, win_with_the_coach }
 import ./rules/round { Round }
 
 with test_tabs
-
-const save_key = "heats-in-the-kelp"
 
 // Two rounds are won at par with the coach, The Narrows has two heats, and The Rock Pool is open.
 fn play_three_rounds() -> BrowserTab {
@@ -20,12 +19,9 @@ fn play_three_rounds() -> BrowserTab {
   tab
 }
 
-fn saved_text(tab: BrowserTab) -> Text { tab.stored(:unsent, save_key) else panic("it was saved") }
-
 fn edit_and_reload(tab: BrowserTab, was: Str, now: Str) {
   expect saved_text(tab).contains(was)
-  tab.store(:unsent, save_key, saved_text(tab).replace(was, now), is_heard: false)
-  tab.reload()
+  reload_with(tab, saved_text(tab).replace(was, now))
 }
 
 fn notices(tab: BrowserTab) -> Int {
@@ -152,15 +148,13 @@ fn save_with(last_round: Fate, attempts: [Fate], pearls: [Fate]) -> Text {
 
 const all_sound = List.filled(6, Fate.sound)
 
-fn open_with(save: Str, is_from_earlier_release: Bool = false) -> BrowserTab {
-  tab = open_tab("/")
-  tab.store(if is_from_earlier_release { :local } else { :unsent }, save_key, save, is_heard: false)
-  tab.reload()
-  tab
-}
-
-fn expect_only_damage_is_lost(last_round: Fate, attempts: [Fate], pearls: [Fate], is_old: Bool) {
-  tab = open_with(save_with(last_round, attempts, pearls), is_from_earlier_release: is_old)
+fn expect_only_damage_is_lost(
+  last_round: Fate,
+  attempts: [Fate],
+  pearls: [Fate],
+  area: TabStorageArea,
+) {
+  tab = open_with(save_with(last_round, attempts, pearls), area: area)
   is_damaged = ([last_round] + attempts + pearls).any(fate => fate is :damaged(_))
   expect notices(tab) == if is_damaged { 1 } else { 0 }
   expect open_title(tab) == if last_round == :sound { "The Needle" } else { "The Kelp Cup" }
@@ -185,7 +179,7 @@ test "a mix of damage costs just the damaged parts, in this release's save or an
     else => Fate.sound
   })
 
-  expect_only_damage_is_lost(fates[0], fates[1..7], fates[7..], each(false, true))
+  expect_only_damage_is_lost(fates[0], fates[1..7], fates[7..], each(:unsent, :local))
 }
 
 test "each part can be damaged or missing alone, and only damage is reported" {
@@ -193,7 +187,7 @@ test "each part can be damaged or missing alone, and only damage is reported" {
   var fates = List.filled(13, Fate.sound)
   at = each(0..13)
   fates[at] = each(Fate.missing, Fate.damaged(u8(at * 5)))
-  expect_only_damage_is_lost(fates[0], fates[1..7], fates[7..], false)
+  expect_only_damage_is_lost(fates[0], fates[1..7], fates[7..], :unsent)
 }
 
 test "junk in place of all the attempts, or all the pearls, leaves the others" {
@@ -214,10 +208,9 @@ test "a name that's given twice costs no other part" {
 }
 
 test "a save that can't be read at all is reported, and an earlier release's stands in" {
-  tab = open_with(save_with(:sound, all_sound, all_sound), is_from_earlier_release: true)
+  tab = open_with(save_with(:sound, all_sound, all_sound), area: :local)
   nothing_sound = `{"last_round":7,"attempts":7,"pearls":{"narrows":2.5}}`
-  tab.store(:unsent, save_key, each("", "seaweed", "null", "[]", `{"pearls":{`, nothing_sound))
-  tab.reload()
+  reload_with(tab, each("", "seaweed", "null", "[]", `{"pearls":{`, nothing_sound))
   expect notices(tab) == 1 and open_title(tab) == "The Needle"
   expect pearls_by_round(tab) == [1, 2, 3, 1, 2, 3] and heats_by_round(tab) == [1, 2, 3, 4, 5, 6]
 }
@@ -226,8 +219,7 @@ test "what's only ignored brings no notice, and nor does an earlier save that is
   attempts = `{"kelp_cup":{"seed":1,"moves":[{"heat":[0,1]},{"heat":[1,0]},{"heat":[2,99]}]}}`
   pearls = `{"kelp_cup":99,"narrows":2,"lagoon":1}`
   tab = open_with("\{\"attempts\":{attempts},\"pearls\":{pearls},\"tide\":2.5}")
-  tab.store(:local, save_key, "seaweed")
-  tab.reload()
+  reload_with(tab, "seaweed", area: :local)
   expect notices(tab) == 0 and results(tab).size == 1 and pearls_by_round(tab) == [0, 2, 0, 0, 0, 0]
 }
 
@@ -258,7 +250,7 @@ test "damage that comes while the page is open is reported once, each time that 
 
   (is_heard, deed) = (each(true, false), each(Deed.all))
   for _ in 0..2 {
-    tab.store(:unsent, save_key, damaged, is_heard: is_heard)
+    plant(tab, damaged, is_heard: is_heard)
     wait(1s)
     expect notices(tab) == if is_heard { 1 } else { 0 }
     deed.perform(tab)
@@ -272,7 +264,7 @@ test "damage that comes while the page is open is reported once, each time that 
 }
 
 test "a notice that was dismissed stays away, even if the save can't be replaced" {
-  tab = open_with("seaweed", is_from_earlier_release: each(false, true))
+  tab = open_with("seaweed", area: each(:unsent, :local))
   tab.set_storage_full(true)
   tab.click(css(".toast button"))
   _ = race(tab, "Aria Bobbin")

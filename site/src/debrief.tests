@@ -1,7 +1,8 @@
 import test_tabs { BrowserTab, css, open_tab, wait }
+import ./planting { names_of, open_after, saved_text }
 import ./player {
-  call_out, choose_heat, field, figure, names_of, open_after, open_round, pick, picked, play_again,
-  race, results, save_key, win_with_the_coach,
+  call_out, choose_heat, field, figure, open_round, pick, picked, play_again, race, results,
+  win_with_the_coach,
 }
 import ./rules/game { Move }
 import ./rules/round { Round }
@@ -101,13 +102,13 @@ test "choosing a heat goes to the step before it, which names it and rings it" {
 
 test "nothing can be picked, raced or washed away in a debrief" {
   tab = open_debrief(:narrows, slow_narrows)
-  saved = tab.stored(:unsent, save_key)
+  saved = saved_text(tab)
   pick(tab, "Aria Bobbin")
   for key in "c d enter".words() { tab.press(key) }
   wait(3s)
   expect picked(tab).is_empty() and figure(tab, "step") == "Step 0 of 12"
   expect not tab.is_visible("Name the podium")
-  expect not tab.is_visible("Start over") and tab.stored(:unsent, save_key) == saved
+  expect not tab.is_visible("Start over") and saved_text(tab) == saved
 }
 
 test "a reload or a change of round ends a debrief" {

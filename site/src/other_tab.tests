@@ -1,23 +1,13 @@
 // What a tab does when another one saves. The other's saves are written straight to the storage.
-import json { Json }
+import json
 import test_tabs { BrowserTab, css, open_tab, wait }
 import ./logbook { Attempt }
+import ./planting { Save, open_with, plant, saved_after, saved_text }
 import ./player { call_out, field, figure, open_round, pick, picked, play_again, results }
 import ./rules/game { Move }
 import ./rules/round { Round }
 
 with test_tabs
-
-const save_key = "heats-in-the-kelp"
-
-// A logbook as it's stored, with its fields open to these tests.
-data Save {
-  last_round: Round,
-  attempts: Map<Text, Attempt> = Map(),
-  pearls: Map<Text, Int> = Map(),
-}
-
-Save is Json
 
 // These heats put all nine of the Rock Pool in order, so 4 is in the middle.
 const win: List<Move> = [
@@ -27,34 +17,23 @@ const win: List<Move> = [
   :announcement([4]),
 ]
 
-fn in_rock_pool(moves: [Move], seed: Int = 1) -> Save {
-  var save = Save { last_round: :rock_pool }
-  save.attempts["rock_pool"] = Attempt { seed, moves }
-  save
-}
+fn in_rock_pool(moves: [Move], seed: Int = 1) -> Text { saved_after(:rock_pool, moves, seed: seed) }
 
-fn open_with(save: Save) -> BrowserTab {
-  tab = open_tab("/")
-  tab.store(:unsent, save_key, json.encode(save))
-  tab.reload()
-  tab
-}
-
-// News of a save takes a moment to reach a tab, and may never reach one that's frozen.
-fn save_unheard(tab: BrowserTab, save: Save) {
-  tab.store(:unsent, save_key, json.encode(save), is_heard: false)
+// The save as it would be once another tab had opened The Needle.
+fn after_opening_needle(tab: BrowserTab) -> Save {
+  Save { ..json.decode<Save>(saved_text(tab)), last_round: :needle }
 }
 
 test "a tab that has missed a heat doesn't charge a false call without showing a ranking" {
   tab = open_with(in_rock_pool([]))
-  save_unheard(tab, in_rock_pool(win[..1]))
+  plant(tab, in_rock_pool(win[..1]), is_heard: false)
   call_out(tab, field(tab)[0])
   expect figure(tab, "false-calls") == "" and results(tab).size == 1
 }
 
 test "Play again doesn't wash away an attempt that this tab hasn't heard of" {
   tab = open_with(in_rock_pool(win))
-  save_unheard(tab, in_rock_pool(win[..2], seed: 2))
+  plant(tab, in_rock_pool(win[..2], seed: 2), is_heard: false)
   play_again(tab)
   expect results(tab).size == 2
 }
@@ -80,7 +59,7 @@ fn Deed.perform(self, tab: BrowserTab) {
 }
 
 // Each way that an attempt with one heat can be changed from elsewhere.
-fn each_change() -> Save {
+fn each_change() -> Text {
   each(
     in_rock_pool(win[..2]),
     in_rock_pool(win[..1] + [:announcement([0])]),
@@ -88,7 +67,7 @@ fn each_change() -> Save {
     in_rock_pool(win),
     in_rock_pool([], seed: 2),
     in_rock_pool(win[..1], seed: 2),
-    Save { last_round: :rock_pool },
+    json.encode(Save { last_round: :rock_pool }),
   )
 }
 
@@ -96,10 +75,10 @@ test "nothing that's done to an out-of-date attempt is saved or shown, and the t
   set_time_limit(120s)
   tab = open_with(in_rock_pool(win[..1]))
   newer = each_change()
-  save_unheard(tab, newer)
+  plant(tab, newer, is_heard: false)
   each(Deed.all).perform(tab)
   wait(3s)
-  expect tab.stored(:unsent, save_key) == json.encode(newer)
+  expect saved_text(tab) == newer
   expect picked(tab).is_empty() and tab.count(css(".racer, .ranking")) == 0
   caught_up = (figure(tab, "message"), results(tab))
   tab.reload()
@@ -150,13 +129,12 @@ test "what's under way is left alone by a save that doesn't change the open roun
   tab = open_with(in_rock_pool(win[..1]))
   each(Business.all).begin(tab)
   shown = tab.screen()
-  var newer = json.decode<Save>(tab.stored(:unsent, save_key) else panic("it was saved"))
-  newer.last_round = :needle
+  var newer = after_opening_needle(tab)
   if each(false, true) {
     newer.attempts["needle"] = Attempt { seed: 2, moves: [:heat([0, 1])] }
   }
 
-  tab.store(:unsent, save_key, json.encode(newer))
+  plant(tab, json.encode(newer))
   wait(100ms)
   expect tab.screen() == shown and not is_stage_clear(tab)
 }
@@ -168,8 +146,8 @@ test "what's under way is dropped by any save that changes the open round" {
 
   // One of these takes back this tab's own move, as the loser of two saves at once would see.
   newer = each(in_rock_pool(win[..2]), in_rock_pool(win[..1], seed: 2), in_rock_pool(win[..1]))
-  is_changed = tab.stored(:unsent, save_key) != json.encode(newer)
-  tab.store(:unsent, save_key, json.encode(newer))
+  is_changed = saved_text(tab) != newer
+  plant(tab, newer)
   wait(100ms)
   expect is_stage_clear(tab) == is_changed
 }
@@ -178,11 +156,11 @@ test "after any change to its attempt, a question is dropped or its yes is refus
   set_time_limit(120s)
   tab = open_with(in_rock_pool(win[..1]))
   each(Business.asked_about_coach, Business.asked_about_starting_over).begin(tab)
-  (newer, is_heard) = (json.encode(each_change()), each(false, true))
-  tab.store(:unsent, save_key, newer, is_heard: is_heard)
+  (newer, is_heard) = (each_change(), each(false, true))
+  plant(tab, newer, is_heard: is_heard)
   wait(1s)
   if not is_heard { tab.click(css("dialog .primary")) }
-  expect tab.stored(:unsent, save_key) == newer and is_stage_clear(tab)
+  expect saved_text(tab) == newer and is_stage_clear(tab)
   caught_up = (figure(tab, "message"), results(tab))
   tab.reload()
   expect caught_up == (figure(tab, "message"), results(tab))
@@ -190,7 +168,7 @@ test "after any change to its attempt, a question is dropped or its yes is refus
 
 test "a move counts, and is shown, after an unheard save that doesn't change the open round" {
   tab = open_with(in_rock_pool(win[..1]))
-  save_unheard(tab, Save { ..in_rock_pool(win[..1]), last_round: :needle })
+  plant(tab, json.encode(after_opening_needle(tab)), is_heard: false)
   each(Business.racing, Business.reading_answer, Business.reading_advice).begin(tab)
   wait(100ms)
   expect not is_stage_clear(tab)
@@ -200,7 +178,7 @@ test "a race gets no commentary once another tab has started the round over" {
   tab = open_with(in_rock_pool([]))
   Deed.race.perform(tab)
   wait(each(0ms, 2399ms))
-  tab.store(:unsent, save_key, json.encode(in_rock_pool([], seed: 2)))
+  plant(tab, in_rock_pool([], seed: 2))
   wait(3s)
   expect figure(tab, "message") == "Pick up to 4 swimmers below for heat 1."
 }

@@ -1,10 +1,5 @@
 // What a player does and sees, for the page tests. It knows the swimmers by their names.
-import json
-import test_tabs { BrowserTab, TabStorageArea, css, open_tab, wait }
-import ./cast { draw }
-import ./logbook { Attempt }
-import ./rules/game { Game, Move }
-import ./rules/round { Round }
+import test_tabs { BrowserTab, css, wait }
 
 pub fn pick(tab: BrowserTab, names: Str) {
   for name in names.words() { tab.click(css(".token[data-name={name}]")) }
@@ -97,32 +92,6 @@ pub fn announce_those_left(tab: BrowserTab) {
   left = field(tab).filter(name => not ruled_out(tab).has(name))
   call_out(tab, left.sorted_by(name => badge(tab, name, "faster")).join(" "))
 }
-
-pub const save_key = "heats-in-the-kelp"
-
-const seed = 7
-
-// A save that has these moves in this round, and the pearls that they earn.
-pub fn saved_after(round: Round, moves: [Move]) -> Text {
-  attempts = Map.of([round], it => (Text(it.name), Attempt { seed, moves }))
-  pearls = Map.of([round], it => (Text(it.name), Game.replay(round, moves).pearls()))
-  json.fill(`{"last_round":?,"attempts":?,"pearls":?}`, round, attempts, pearls)
-}
-
-pub fn open_after(round: Round, moves: [Move], area: TabStorageArea = :unsent) -> BrowserTab {
-  tab = open_tab("/")
-  tab.store(area, save_key, saved_after(round, moves))
-  tab.reload()
-  tab
-}
-
-// The names that `open_after` gives to these swimmers.
-pub fn names_of(round: Round, swimmers: [Int]) -> List<Text> {
-  creatures = draw(seed, round.size)
-  swimmers.map(swimmer => creatures[swimmer].title)
-}
-
-pub fn in_narrows(swimmers: [Int]) -> Text { names_of(:narrows, swimmers).join(" ") }
 
 pub fn choose_heat(tab: BrowserTab, number: Int) {
   tab.click(css(".results li:nth-child({number}) button"))

@@ -1,7 +1,8 @@
 import test_tabs { BrowserTab, css, open_tab, wait }
+import ./planting { in_narrows, names_of, open_after, saved_text }
 import ./player {
-  call_out, choose_heat, field, figure, names_of, open_after, open_round, pick, picked, play_again,
-  race, results, save_key, announce_those_left, in_narrows, try_from_step_4,
+  announce_those_left, call_out, choose_heat, field, figure, open_round, pick, picked, play_again,
+  race, results, try_from_step_4,
 }
 import ./rules/round { Round }
 import ./rules/wins { quick_half_tide, slow_narrows, won_by_coach }
@@ -16,7 +17,7 @@ fn is_practicing(tab: BrowserTab) -> Bool {
 
 test "the coach's heats, picked by hand, win a practice in par and leave the real attempt alone" {
   tab = open_after(:narrows, slow_narrows)
-  (saved, real_heats) = (tab.stored(:unsent, save_key), results(tab))
+  (saved, real_heats) = (saved_text(tab), results(tab))
   try_from_step_4(tab)
   expect results(tab) == real_heats[..4]
     and tab.count(css(".token.ran, .token.advised, .cost")) == 0
@@ -37,12 +38,12 @@ test "the coach's heats, picked by hand, win a practice in par and leave the rea
   expect figure(tab, "step") == "Step 4 of 12" and not is_practicing(tab)
   tab.click("Close debrief")
   expect results(tab) == real_heats and tab.count(css("[data-round=narrows] .earned")) == 2
-  expect tab.stored(:unsent, save_key) == saved
+  expect saved_text(tab) == saved
 }
 
 test "a practice judges by its own heats, has the coach for free, and starts over where it began" {
   tab = open_after(:narrows, slow_narrows)
-  saved = tab.stored(:unsent, save_key)
+  saved = saved_text(tab)
   try_from_step_4(tab)
   expect tab.is_disabled("Start over")
   call_out(tab, in_narrows([0, 10, 1]))
@@ -64,7 +65,7 @@ test "a practice judges by its own heats, has the coach for free, and starts ove
 
   tab.click("Leave practice")
   tab.click("Close debrief")
-  expect figure(tab, "message") == real_win and tab.stored(:unsent, save_key) == saved
+  expect figure(tab, "message") == real_win and saved_text(tab) == saved
 }
 
 test "a practice that follows the coach from any step is won at just that step's pace" {

@@ -1,5 +1,6 @@
 import json
 import test_tabs { css, open_tab, wait }
+import ./planting { open_with, saved_text }
 import ./player {
   call_out, field, figure, open_round, pick, picked, play_again, race, results, win_the_cup,
 }
@@ -80,7 +81,6 @@ test "two tabs that race at once end up with the same heats" {
 }
 
 test "a doctored save can't make a circle of results, or an unproved win" {
-  tab = open_tab("/")
   moves: List<Move> = [
     :heat([0, 1]),
     :heat([1, 2]),
@@ -89,19 +89,16 @@ test "a doctored save can't make a circle of results, or an unproved win" {
     :announcement([0, 1, 2]),
   ]
   doctored = json.encode(Attempt { seed: -5, moves })
-  tab.store(:unsent, "heats-in-the-kelp", "\{\"attempts\":\{\"kelp_cup\":{doctored}}}")
-  tab.reload()
+  tab = open_with("\{\"attempts\":\{\"kelp_cup\":{doctored}}}")
   expect results(tab).size == 2
     and figure(tab, "false-calls") == "1"
     and tab.count(css(".won")) == 0
 }
 
 test "a doctored count of pearls is ignored, and the rest of the save is kept" {
-  tab = open_tab("/")
   pearls = `{"kelp_cup":99,"narrows":-1,"needle":3,"rock_pool":4,"half_tide":1}`
   attempts = `{"kelp_cup":{"seed":1,"moves":[{"heat":[0,1]}]}}`
-  tab.store(:unsent, "heats-in-the-kelp", "\{\"attempts\":{attempts},\"pearls\":{pearls}}")
-  tab.reload()
+  tab = open_with("\{\"attempts\":{attempts},\"pearls\":{pearls}}")
   labels = Round.all.map(
     round => tab.attribute(css("[data-round={round.name}] .pearls"), "aria-label") else ""
   )
@@ -110,9 +107,7 @@ test "a doctored count of pearls is ignored, and the rest of the save is kept" {
 }
 
 test "a save that can't be read gives a fresh start" {
-  tab = open_tab("/")
-  tab.store(each(:unsent, :local), "heats-in-the-kelp", "seaweed")
-  tab.reload()
+  tab = open_with("seaweed", area: each(:unsent, :local))
   expect race(tab, "Aria Bobbin").size == 2
 }
 
@@ -139,11 +134,9 @@ test "heats and pearls outlast a browser that's killed" {
 }
 
 test "an earlier release's save is carried on from, and doesn't come back after starting over" {
-  tab = open_tab("/")
   attempts = `{"needle":{"seed":1,"moves":[{"heat":[0,1]}]}}`
   old_save = "\{\"last_round\":\"needle\",\"attempts\":{attempts},\"pearls\":\{\"narrows\":2}}"
-  tab.store(:local, "heats-in-the-kelp", old_save)
-  tab.reload()
+  tab = open_with(old_save, area: :local)
   order = race(tab, "Aria Bobbin")
   tab.reload()
   expect tab.texts(css(".brief h2")) == ["The Needle"]
@@ -154,19 +147,17 @@ test "an earlier release's save is carried on from, and doesn't come back after 
   expect results(tab).is_empty() and tab.count(css("[data-round=narrows] .earned")) == 2
 
   // It's left for that release to find, after a rollback.
-  expect tab.stored(:local, "heats-in-the-kelp") == old_save
+  expect saved_text(tab, area: :local) == old_save
 }
 
 // It's written out, so that a renamed field or move can't change it along with the page.
 test "a save with every kind of move opens, and is written back as the very same text" {
   save = `{"last_round":"rock_pool","attempts":{"rock_pool":{"seed":1,"moves":["hint",{"heat":[0,1,2,3]},{"announcement":[4]},{"heat":[3,4,5,6]},{"heat":[6,7,8]},{"announcement":[4]}]}},"pearls":{"rock_pool":2}}`
-  tab = open_tab("/")
-  tab.store(:unsent, "heats-in-the-kelp", save)
-  tab.reload()
+  tab = open_with(save)
   expect tab.texts(css(".block")) == ["5th Ripple"] and tab.count(css(".bar .earned")) == 2
   expect figure(tab, "message") == "Proved in 3 heats and 1 false call. That's par, with coaching."
   open_round(tab, "needle")
-  expect tab.stored(:unsent, "heats-in-the-kelp") != save
+  expect saved_text(tab) != save
   open_round(tab, "rock_pool")
-  expect tab.stored(:unsent, "heats-in-the-kelp") == save
+  expect saved_text(tab) == save
 }

@@ -1,8 +1,8 @@
 // The questions that are asked before an attempt is washed away or marked as coached.
 import test_tabs { BrowserTab, css, open_tab, wait }
+import ./planting { in_narrows, open_after, plant, saved_after, saved_text }
 import ./player {
-  announce_those_left, call_out, in_narrows, open_after, open_round, picked, race, results,
-  save_key, saved_after, try_from_step_4,
+  announce_those_left, call_out, open_round, picked, race, results, try_from_step_4,
 }
 import ./rules/game { Move }
 import ./rules/wins { slow_narrows }
@@ -39,9 +39,9 @@ test "a yes that comes before the news of a heat washes nothing away" {
   tab = open_after(:narrows, slow_narrows[..2])
   tab.click("Start over")
   newer = saved_after(:narrows, slow_narrows[..3])
-  tab.store(:unsent, save_key, newer, is_heard: false)
+  plant(tab, newer, is_heard: false)
   tab.click("Wash them away")
-  expect tab.stored(:unsent, save_key) == newer and results(tab).size == 3
+  expect saved_text(tab) == newer and results(tab).size == 3
 }
 
 test "play in another round leaves a question open, and its yes leaves that round alone" {
@@ -71,7 +71,7 @@ test "a second click where Close debrief was leaves the win alone" {
   set_time_limit(120s)
   tab = open_after(:narrows, slow_narrows)
   tab.resize(1366, 800)
-  saved = tab.stored(:unsent, save_key)
+  saved = saved_text(tab)
   tab.click("Debrief")
   tab.hover("Close debrief")
   for _ in 0..2 {
@@ -80,18 +80,18 @@ test "a second click where Close debrief was leaves the win alone" {
     wait(600ms)
   }
 
-  expect tab.stored(:unsent, save_key) == saved and is_asking(tab)
+  expect saved_text(tab) == saved and is_asking(tab)
 }
 
 test "a win is only washed away after a yes, and its pearls stay" {
   tab = open_after(:narrows, slow_narrows)
-  (saved, win) = (tab.stored(:unsent, save_key), tab.screen())
+  (saved, win) = (saved_text(tab), tab.screen())
   button = each("Play again", "Start over")
   tab.click(button)
   expect tab.texts(css("dialog p"))
     == ["Its heats and their debrief will be washed away. Your best pearls stay."]
   if each(false, true) { tab.press("escape") } else { tab.click("Keep my win") }
-  expect tab.stored(:unsent, save_key) == saved and tab.screen() == win
+  expect saved_text(tab) == saved and tab.screen() == win
   expect results(tab).size == 12 and tab.is_visible("Debrief")
   tab.click(button)
   tab.click("Wash them away")

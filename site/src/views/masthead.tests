@@ -1,6 +1,7 @@
 import json
 import test_tabs { BrowserTab, css, open_tab, wait }
 import ../logbook { Attempt }
+import ../planting { reload_with }
 import ../player { field, open_round, results, win_with_the_coach }
 import ../rules/game { Move }
 import ../rules/ranking { everyone }
@@ -85,8 +86,7 @@ test "however a round is opened, and at each of the page's layouts, its tab is i
   set_time_limit(120s)
   tab = open_tab("/")
   tab.resize(each(320, 390, 640, 1100), 700)
-  tab.store(:unsent, "heats-in-the-kelp", save_with_every_round_won())
-  tab.reload()
+  reload_with(tab, save_with_every_round_won())
   way = each(Way.all)
   for round in Round.all[1..] {
     way.follow(tab, round)

@@ -1,6 +1,7 @@
 // A swimmer who gets the focus by keyboard is wholly in sight, with its name.
 import test_tabs { BoundingBox, BrowserTab, css, wait }
-import ../player { choose_heat, open_after, results, save_key, saved_after }
+import ../planting { open_after, plant, saved_after }
+import ../player { choose_heat, results }
 import ../rules/game { Move }
 import ../rules/wins { slow_narrows }
 
@@ -107,7 +108,7 @@ fn Scene.open(self, window: WindowSize) -> BrowserTab {
     :practicing_with_notice => {
       tab = practice_from_step_8(window)
       damaged = saved_after(:narrows, slow_narrows).replace(`"narrows":2`, `"narrows":2.5`)
-      tab.store(:unsent, save_key, damaged)
+      plant(tab, damaged)
       wait(1s)
       expect tab.count(css(".toast")) == 1 and tab.is_visible("Leave practice")
       tab

@@ -1,6 +1,7 @@
 // What stays in sight during a debrief and a practice, at each of the page's layouts.
 import test_tabs { BrowserTab, css, wait }
-import ../player { call_out, choose_heat, field, figure, open_after, play_again }
+import ../planting { open_after }
+import ../player { call_out, choose_heat, field, figure, play_again }
 import ../rules/game { Move }
 import ../rules/wins { slow_narrows, won_by_coach }
 
