@@ -2,8 +2,8 @@
 import test_tabs { BrowserTab, css, wait }
 import ./planting { in_narrows, names_of, open_after, saved_text }
 import ./player {
-  announce_those_left, badge, call_out, figure, has_link, pick, picked, play_again, race, results,
-  ruled_out, try_from_step_4,
+  announce_those_left, badge, call_out, figure, follow_the_coach, has_link, pick, picked,
+  play_again, race, results, ruled_out, try_from_step_4,
 }
 import ./rules/wins { quick_half_tide, slow_narrows }
 
@@ -19,15 +19,6 @@ fn arrange(tab: BrowserTab, names: Str) {
   pick(tab, names)
   tab.click("Swim in this order")
   wait(3s)
-}
-
-// Swims the coach's heats against the Current, until it has none left.
-fn swim_the_coachs_heats(tab: BrowserTab) {
-  tab.click("Coach")
-  while not picked(tab).is_empty() {
-    _ = race(tab, "")
-    tab.click("Coach")
-  }
 }
 
 // The numbers of the heats that the results mark as arranged.
@@ -139,7 +130,7 @@ test "a win with an arranged heat is compared with nothing, and leaves no trace 
   saved = saved_text(tab)
   try_from_step_4(tab)
   arrange(tab, in_narrows([13, 14, 15, 0]))
-  swim_the_coachs_heats(tab)
+  follow_the_coach(tab)
   heats: List<List<Int>> = [
     [16, 17, 18, 19],
     [20, 21, 22, 23],
@@ -153,7 +144,7 @@ test "a win with an arranged heat is compared with nothing, and leaves no trace 
 
   tab.click("Play again")
   expect results(tab).size == 4 and marked(tab).is_empty()
-  swim_the_coachs_heats(tab)
+  follow_the_coach(tab)
   announce_those_left(tab)
   expect figure(tab, "message")
     == "Practice won in 10 heats. That's par, and 2 better than your real score of 12."

@@ -1,7 +1,7 @@
 import test_tabs { css, open_tab }
 import ./player {
-  call_out, field, figure, follow_the_coach, open_round, pick, picked, play_again, ruled_out,
-  win_the_cup,
+  accept_the_coach, call_out, field, figure, follow_the_coach, open_round, pick, picked, play_again,
+  ruled_out, win_the_cup,
 }
 
 with test_tabs
@@ -10,6 +10,7 @@ test "following the coach wins the last round in par, for two pearls" {
   set_time_limit(120s)
   tab = open_tab("/")
   open_round(tab, "deep_middle")
+  accept_the_coach(tab)
   follow_the_coach(tab)
   expect figure(tab, "message") == "The coach says that you have enough to name the middle."
   out = ruled_out(tab)
@@ -29,8 +30,7 @@ test "turning the coach down changes nothing" {
 
 test "a reload doesn't undo coaching, and a fresh attempt does" {
   tab = open_tab("/")
-  tab.click("Coach")
-  tab.click("Yes, coach me")
+  accept_the_coach(tab)
   tab.reload()
   _ = win_the_cup(tab)
   expect figure(tab, "message") == "Proved in 7 heats. That's par, with coaching."

@@ -2,7 +2,7 @@
 import random
 import test_tabs { BrowserTab, TabStorageArea, css, open_tab, wait }
 import ./planting { open_with, plant, reload_with, saved_text }
-import ./player { open_round, race, results, win_with_the_coach }
+import ./player { Deed, open_round, race, results, win_with_the_coach }
 import ./rules/round { Round }
 
 with test_tabs
@@ -223,20 +223,6 @@ test "what's only ignored brings no notice, and nor does an earlier save that is
   expect notices(tab) == 0 and results(tab).size == 1 and pearls_by_round(tab) == [0, 2, 0, 0, 0, 0]
 }
 
-// Each thing that a player can do that saves.
-type Deed = race | open_round | start_over
-
-fn Deed.perform(self, tab: BrowserTab) {
-  match self {
-    :race => _ = race(tab, "Wisp Xeno")
-    :open_round => open_round(tab, "narrows")
-    :start_over => {
-      tab.click("Start over")
-      tab.click("Wash them away")
-    }
-  }
-}
-
 test "damage that comes while the page is open is reported once, each time that it comes" {
   set_time_limit(120s)
   whole = save_with(:sound, all_sound, all_sound)
@@ -248,12 +234,13 @@ test "damage that comes while the page is open is reported once, each time that 
     "seaweed"
   }
 
-  (is_heard, deed) = (each(true, false), each(Deed.all))
+  (is_heard, deed) = (each(true, false), each(Deed.race, Deed.open_narrows, Deed.start_over))
   for _ in 0..2 {
     plant(tab, damaged, is_heard: is_heard)
     wait(1s)
     expect notices(tab) == if is_heard { 1 } else { 0 }
     deed.perform(tab)
+    wait(3s)
     expect notices(tab) == 1 and pearls_by_round(tab)[1..] == [2, 3, 1, 2, 3]
     tab.click("Dismiss")
     open_round(tab, "half_tide")

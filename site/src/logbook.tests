@@ -1,7 +1,9 @@
+import ./rules/wins { sorting_heats }
+
 fn win_the_rock_pool(edit logbook: Logbook, false_calls: Size) {
   logbook.start_over(:rock_pool, logbook.attempt_at(:rock_pool, 1), 1)
-  heats: List<Move> = [:heat([0, 1, 2, 3]), :heat([3, 4, 5, 6]), :heat([6, 7, 8])]
-  for move in heats + List.filled(false_calls, Move.announcement([0])) + [:announcement([4])] {
+  slips = List.filled(false_calls, Move.announcement([0]))
+  for move in sorting_heats + slips + [:announcement([4])] {
     expect logbook.record(:rock_pool, logbook.attempt_at(:rock_pool, 1), move)
   }
 }

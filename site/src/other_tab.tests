@@ -3,19 +3,11 @@ import json
 import test_tabs { BrowserTab, css, open_tab, wait }
 import ./logbook { Attempt }
 import ./planting { Save, open_with, plant, saved_after, saved_text }
-import ./player { call_out, field, figure, open_round, pick, picked, play_again, results }
+import ./player { Deed, call_out, field, figure, open_round, pick, picked, play_again, results }
 import ./rules/game { Move }
-import ./rules/round { Round }
+import ./rules/wins { quick_rock_pool, sorting_heats }
 
 with test_tabs
-
-// These heats put all nine of the Rock Pool in order, so 4 is in the middle.
-const win: List<Move> = [
-  :heat([0, 1, 2, 3]),
-  :heat([3, 4, 5, 6]),
-  :heat([6, 7, 8]),
-  :announcement([4]),
-]
 
 fn in_rock_pool(moves: [Move], seed: Int = 1) -> Text { saved_after(:rock_pool, moves, seed: seed) }
 
@@ -26,57 +18,37 @@ fn after_opening_needle(tab: BrowserTab) -> Save {
 
 test "a tab that has missed a heat doesn't charge a false call without showing a ranking" {
   tab = open_with(in_rock_pool([]))
-  plant(tab, in_rock_pool(win[..1]), is_heard: false)
+  plant(tab, in_rock_pool(sorting_heats[..1]), is_heard: false)
   call_out(tab, field(tab)[0])
   expect figure(tab, "false-calls") == "" and results(tab).size == 1
 }
 
 test "Play again doesn't wash away an attempt that this tab hasn't heard of" {
-  tab = open_with(in_rock_pool(win))
-  plant(tab, in_rock_pool(win[..2], seed: 2), is_heard: false)
+  tab = open_with(in_rock_pool(quick_rock_pool))
+  plant(tab, in_rock_pool(sorting_heats[..2], seed: 2), is_heard: false)
   play_again(tab)
   expect results(tab).size == 2
-}
-
-type Deed = race | announce | ask_coach | start_over
-
-fn Deed.perform(self, tab: BrowserTab) {
-  match self {
-    :race => {
-      pick(tab, field(tab)[..2].join(" "))
-      tab.click("Swim!")
-    }
-    :announce => call_out(tab, field(tab)[0])
-    :ask_coach => {
-      tab.click("Coach")
-      tab.click("Yes, coach me")
-    }
-    :start_over => {
-      tab.click("Start over")
-      tab.click("Wash them away")
-    }
-  }
 }
 
 // Each way that an attempt with one heat can be changed from elsewhere.
 fn each_change() -> Text {
   each(
-    in_rock_pool(win[..2]),
-    in_rock_pool(win[..1] + [:announcement([0])]),
-    in_rock_pool(win[..1] + [:hint]),
-    in_rock_pool(win),
+    in_rock_pool(sorting_heats[..2]),
+    in_rock_pool(sorting_heats[..1] + [:announcement([0])]),
+    in_rock_pool(sorting_heats[..1] + [:hint]),
+    in_rock_pool(quick_rock_pool),
     in_rock_pool([], seed: 2),
-    in_rock_pool(win[..1], seed: 2),
+    in_rock_pool(sorting_heats[..1], seed: 2),
     json.encode(Save { last_round: :rock_pool }),
   )
 }
 
 test "nothing that's done to an out-of-date attempt is saved or shown, and the tab catches up" {
   set_time_limit(120s)
-  tab = open_with(in_rock_pool(win[..1]))
+  tab = open_with(in_rock_pool(sorting_heats[..1]))
   newer = each_change()
   plant(tab, newer, is_heard: false)
-  each(Deed.all).perform(tab)
+  each(Deed.race, Deed.announce, Deed.ask_coach, Deed.start_over).perform(tab)
   wait(3s)
   expect saved_text(tab) == newer
   expect picked(tab).is_empty() and tab.count(css(".racer, .ranking")) == 0
@@ -126,7 +98,7 @@ fn is_stage_clear(tab: BrowserTab) -> Bool {
 
 test "what's under way is left alone by a save that doesn't change the open round" {
   set_time_limit(120s)
-  tab = open_with(in_rock_pool(win[..1]))
+  tab = open_with(in_rock_pool(sorting_heats[..1]))
   each(Business.all).begin(tab)
   shown = tab.screen()
   var newer = after_opening_needle(tab)
@@ -141,11 +113,15 @@ test "what's under way is left alone by a save that doesn't change the open roun
 
 test "what's under way is dropped by any save that changes the open round" {
   set_time_limit(120s)
-  tab = open_with(in_rock_pool(win[..1]))
+  tab = open_with(in_rock_pool(sorting_heats[..1]))
   each(Business.all).begin(tab)
 
   // One of these takes back this tab's own move, as the loser of two saves at once would see.
-  newer = each(in_rock_pool(win[..2]), in_rock_pool(win[..1], seed: 2), in_rock_pool(win[..1]))
+  newer = each(
+    in_rock_pool(sorting_heats[..2]),
+    in_rock_pool(sorting_heats[..1], seed: 2),
+    in_rock_pool(sorting_heats[..1]),
+  )
   is_changed = saved_text(tab) != newer
   plant(tab, newer)
   wait(100ms)
@@ -154,7 +130,7 @@ test "what's under way is dropped by any save that changes the open round" {
 
 test "after any change to its attempt, a question is dropped or its yes is refused" {
   set_time_limit(120s)
-  tab = open_with(in_rock_pool(win[..1]))
+  tab = open_with(in_rock_pool(sorting_heats[..1]))
   each(Business.asked_about_coach, Business.asked_about_starting_over).begin(tab)
   (newer, is_heard) = (each_change(), each(false, true))
   plant(tab, newer, is_heard: is_heard)
@@ -167,7 +143,7 @@ test "after any change to its attempt, a question is dropped or its yes is refus
 }
 
 test "a move counts, and is shown, after an unheard save that doesn't change the open round" {
-  tab = open_with(in_rock_pool(win[..1]))
+  tab = open_with(in_rock_pool(sorting_heats[..1]))
   plant(tab, json.encode(after_opening_needle(tab)), is_heard: false)
   each(Business.racing, Business.reading_answer, Business.reading_advice).begin(tab)
   wait(100ms)

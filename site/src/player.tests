@@ -1,5 +1,7 @@
 // What a player does and sees, for the page tests. It knows the swimmers by their names.
 import test_tabs { BrowserTab, css, wait }
+import ./planting { in_narrows, names_of }
+import ./rules/game { Move }
 
 pub fn pick(tab: BrowserTab, names: Str) {
   for name in names.words() { tab.click(css(".token[data-name={name}]")) }
@@ -13,13 +15,30 @@ pub fn race(tab: BrowserTab, names: Str) -> List<Text> {
   results(tab).last() else panic("the heat has no result")
 }
 
-// Runs the heats that the coach picks, until it has none left.
-pub fn follow_the_coach(tab: BrowserTab) {
+// A real attempt has to agree to this once, and a practice never.
+pub fn accept_the_coach(tab: BrowserTab) {
   tab.click("Coach")
   tab.click("Yes, coach me")
-  while not picked(tab).is_empty() {
-    _ = race(tab, "")
+}
+
+// Runs the heats that the coach picks, until it has none left.
+pub fn follow_the_coach(tab: BrowserTab) {
+  loop {
     tab.click("Coach")
+    if picked(tab).is_empty() { return }
+    _ = race(tab, "")
+  }
+}
+
+// Makes these moves in a round that `open_after` opened. A heat is picked from last to first, and
+// has to end as the move says.
+pub fn play_in_narrows(tab: BrowserTab, moves: [Move]) {
+  for move in moves {
+    match move {
+      :heat(heat) => expect race(tab, in_narrows(heat.reversed())) == names_of(:narrows, heat)
+      :announcement(named) => call_out(tab, in_narrows(named))
+      :hint => panic("these moves need no coach")
+    }
   }
 }
 
@@ -84,6 +103,7 @@ pub fn win_the_cup(tab: BrowserTab) -> List<Text> {
 
 // Wins the open round at par with the coach, for two pearls.
 pub fn win_with_the_coach(tab: BrowserTab) {
+  accept_the_coach(tab)
   follow_the_coach(tab)
   announce_those_left(tab)
 }
@@ -101,4 +121,24 @@ pub fn try_from_step_4(tab: BrowserTab) {
   tab.click("Debrief")
   choose_heat(tab, 5)
   tab.click("Try from here")
+}
+
+// Each thing that a player can do that saves. None of them waits for a race to finish.
+pub type Deed = race | announce | ask_coach | start_over | open_narrows
+
+pub fn Deed.perform(self, tab: BrowserTab) {
+  match self {
+    :race => {
+      pick(tab, field(tab)[..2].join(" "))
+      tab.click("Swim!")
+    }
+    // One name is only enough in a round for the middle.
+    :announce => call_out(tab, field(tab)[0])
+    :ask_coach => accept_the_coach(tab)
+    :start_over => {
+      tab.click("Start over")
+      tab.click("Wash them away")
+    }
+    :open_narrows => open_round(tab, "narrows")
+  }
 }

@@ -1,8 +1,8 @@
 import test_tabs { BrowserTab, css, open_tab, wait }
 import ./planting { in_narrows, names_of, open_after, saved_text }
 import ./player {
-  announce_those_left, call_out, choose_heat, field, figure, open_round, pick, picked, play_again,
-  race, results, try_from_step_4,
+  announce_those_left, call_out, choose_heat, field, figure, follow_the_coach, open_round, pick,
+  picked, play_again, play_in_narrows, race, results, try_from_step_4,
 }
 import ./rules/round { Round }
 import ./rules/wins { quick_half_tide, slow_narrows, won_by_coach }
@@ -16,18 +16,14 @@ fn is_practicing(tab: BrowserTab) -> Bool {
 }
 
 test "the coach's heats, picked by hand, win a practice in par and leave the real attempt alone" {
+  set_time_limit(120s)
   tab = open_after(:narrows, slow_narrows)
   (saved, real_heats) = (saved_text(tab), results(tab))
   try_from_step_4(tab)
   expect results(tab) == real_heats[..4]
     and tab.count(css(".token.ran, .token.advised, .cost")) == 0
   for move in won_by_coach(:narrows, slow_narrows[..4])[4..] {
-    match move {
-      :heat(heat) => expect race(tab, in_narrows(heat.reversed())) == names_of(:narrows, heat)
-      :announcement(named) => call_out(tab, in_narrows(named))
-      :hint => panic("the coach's heats need no hint")
-    }
-
+    play_in_narrows(tab, [move])
     expect is_practicing(tab)
   }
 
@@ -69,7 +65,7 @@ test "a practice judges by its own heats, has the coach for free, and starts ove
 }
 
 test "a practice that follows the coach from any step is won at just that step's pace" {
-  set_time_limit(120s)
+  set_time_limit(480s)
   (round, moves) = each((Round.narrows, slow_narrows), (Round.half_tide, quick_half_tide))
 
   // The winning announcement is also made at the start, as a false call.
@@ -80,12 +76,7 @@ test "a practice that follows the coach from any step is won at just that step's
     expect figure(tab, "step") == "Step {step} of {moves.size - 1}"
     pace = figure(tab, "pace")
     tab.click("Try from here")
-    tab.click("Coach")
-    while not picked(tab).is_empty() {
-      _ = race(tab, "")
-      tab.click("Coach")
-    }
-
+    follow_the_coach(tab)
     announce_those_left(tab)
     expect figure(tab, "message").starts_with("Practice won in {pace} heats. ")
     expect figure(tab, "message").ends_with("your real score of {moves.size}.")

@@ -1,25 +1,15 @@
 // The questions that are asked before an attempt is washed away or marked as coached.
 import test_tabs { BrowserTab, css, open_tab, wait }
-import ./planting { in_narrows, open_after, plant, saved_after, saved_text }
+import ./planting { open_after, plant, saved_after, saved_text }
 import ./player {
-  announce_those_left, call_out, open_round, picked, race, results, try_from_step_4,
+  announce_those_left, follow_the_coach, open_round, play_in_narrows, race, results,
+  try_from_step_4,
 }
-import ./rules/game { Move }
 import ./rules/wins { slow_narrows }
 
 with test_tabs
 
 fn is_asking(tab: BrowserTab) -> Bool { tab.count(css("dialog")) == 1 }
-
-fn play_in_narrows(tab: BrowserTab, moves: [Move]) {
-  for move in moves {
-    match move {
-      :heat(heat) => expect race(tab, in_narrows(heat)).join(" ") == in_narrows(heat)
-      :announcement(named) => call_out(tab, in_narrows(named))
-      :hint => panic("the win needs no hint")
-    }
-  }
-}
 
 test "another tab's heat drops an open question, and its win reaches both tabs" {
   tab = open_after(:narrows, slow_narrows[..2])
@@ -104,12 +94,7 @@ test "a practice asks nothing before it starts over, whether or not it's won" {
   _ = race(tab, "Aria Bobbin")
   tab.click("Start over")
   expect not is_asking(tab) and results(tab).size == 4
-  tab.click("Coach")
-  while not picked(tab).is_empty() {
-    _ = race(tab, "")
-    tab.click("Coach")
-  }
-
+  follow_the_coach(tab)
   announce_those_left(tab)
   tab.click(each("Play again", "Start over"))
   expect not is_asking(tab) and results(tab).size == 4

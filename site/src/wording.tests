@@ -1,4 +1,5 @@
 import ./rules/game { Move }
+import ./rules/wins { sorting_heats }
 
 const names: List<Text> = ["Al", "Bo", "Cy", "Di", "Ed", "Flo", "Gus", "Hal", "Ivy"]
 
@@ -37,20 +38,19 @@ test "an objection is about the first place that's contradicted" {
 }
 
 test "a victory counts false calls against par" {
-  heats: List<Move> = [:heat([0, 1, 2, 3]), :heat([3, 4, 5, 6]), :heat([6, 7, 8])]
-  expect victory(Game.replay(:rock_pool, heats)) == "Proved in 3 heats. That's 1 under par."
+  expect victory(Game.replay(:rock_pool, sorting_heats)) == "Proved in 3 heats. That's 1 under par."
   slips: List<Move> = [:announcement([0]), :announcement([1]), :hint]
-  expect victory(Game.replay(:rock_pool, heats + slips))
+  expect victory(Game.replay(:rock_pool, sorting_heats + slips))
     == "Proved in 3 heats and 2 false calls. That's 1 over par, with coaching."
 }
 
 test "a dossier names the place of a swimmer who has only one left" {
-  game = Game.replay(:rock_pool, [:heat([0, 1, 2, 3]), :heat([3, 4, 5, 6]), :heat([6, 7, 8])])
+  game = Game.replay(:rock_pool, sorting_heats)
   expect dossier(game, 4, names) == "Ed must be 5th."
 }
 
 test "a dossier gives a swimmer's span, or those who rule it out" {
-  game = Game.replay(:rock_pool, [:heat([0, 1, 2, 3]), :heat([3, 4, 5, 6])])
+  game = Game.replay(:rock_pool, sorting_heats[..2])
   expect dossier(game, 8, names) == "Ivy hasn't raced, and could finish anywhere."
   expect dossier(game, 2, names) == "Cy could be anywhere from 3rd to 5th."
   expect dossier(game, 5, names)
@@ -60,9 +60,8 @@ test "a dossier gives a swimmer's span, or those who rule it out" {
 }
 
 test "a practice's score is set against the real one, and each counts its own false calls" {
-  heats: List<Move> = [:heat([0, 1, 2, 3]), :heat([3, 4, 5, 6]), :heat([6, 7, 8])]
-  clean = Game.replay(:rock_pool, heats)
-  slipped = Game.replay(:rock_pool, heats + [:announcement([0]), :announcement([1])])
+  clean = Game.replay(:rock_pool, sorting_heats)
+  slipped = Game.replay(:rock_pool, sorting_heats + [:announcement([0]), :announcement([1])])
   expect practice_victory(clean, slipped)
     == "Practice won in 3 heats. That's 1 under par, and 2 better than your real score of 5."
   expect practice_victory(slipped, clean)

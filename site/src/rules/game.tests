@@ -1,8 +1,7 @@
-// These three heats put all nine of the Rock Pool in order, so 4 is in the middle.
-const sorting: List<Move> = [:heat([0, 1, 2, 3]), :heat([3, 4, 5, 6]), :heat([6, 7, 8])]
+import ./wins { quick_rock_pool, sorting_heats }
 
 fn won_after(extra: [Move]) -> Game {
-  Game.replay(:rock_pool, sorting + extra + [:announcement([4])])
+  Game.replay(:rock_pool, sorting_heats + extra + [:announcement([4])])
 }
 
 test "a proved announcement wins, and nothing changes after it" {
@@ -12,7 +11,7 @@ test "a proved announcement wins, and nothing changes after it" {
 }
 
 test "a lucky guess is a false call, and costs a heat" {
-  game = Game.replay(:rock_pool, [:heat([0, 1, 2, 3]), :announcement([4])])
+  game = Game.replay(:rock_pool, sorting_heats[..1] + [:announcement([4])])
   expect not game.is_won() and game.false_calls == 1 and game.score() == 2 and game.pearls() == 0
 }
 
@@ -43,7 +42,7 @@ test "any saved moves can be replayed" (round: Round, moves: List<Move>) {
 }
 
 test "a rewound game has the heats up to that step, and none of the other moves" {
-  game = Game.replay(:rock_pool, [:hint, :announcement([0])] + sorting + [:announcement([4])])
+  game = Game.replay(:rock_pool, [:hint, :announcement([0])] + quick_rock_pool)
   step = each(0..=3)
-  expect game.rewound(step) == Game.replay(:rock_pool, sorting[..step])
+  expect game.rewound(step) == Game.replay(:rock_pool, sorting_heats[..step])
 }

@@ -1,4 +1,5 @@
 import ./model { Entrant, agrees, all_orders, small_field, without_repeats }
+import ./wins { quick_rock_pool }
 
 test "only the arranged heats are marked, and each counts like any other" {
   var practice = PracticeGame(Game.replay(:rock_pool, [:heat([0, 1])]))
@@ -27,9 +28,10 @@ test "an order that can't be run, or goes against a heat or a chain of them, cha
 
 test "nothing can be arranged after a win" {
   var practice = PracticeGame(Game(:rock_pool))
-  expect practice.arrange([0, 1, 2, 3]) and practice.arrange([3, 4, 5, 6])
-  expect practice.arrange([6, 7, 8])
-  practice.play(:announcement([4]))
+  for move in quick_rock_pool {
+    if move is :heat(order) { expect practice.arrange(order) } else { practice.play(move) }
+  }
+
   expect practice.game.is_won() and not practice.arrange([0, 8])
   expect practice.arranged == [0, 1, 2]
 }

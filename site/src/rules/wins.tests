@@ -1,4 +1,4 @@
-// Some wins for the tests of the debrief. Each heat is in its finishing order.
+// Some wins for the tests to share. Each heat is in its finishing order.
 import ./coach { suggest }
 import ./current { decide }
 import ./game { Game, Move }
@@ -11,6 +11,11 @@ pub const slow_narrows: List<Move> = [
   :heat([1, 4, 7, 22]), :heat([10, 13, 16, 19]), :heat([10, 1, 2, 11]), :heat([1, 13]),
   :announcement([0, 10, 1]),
 ]
+
+// These put all nine of the Rock Pool in order, so 4 is in the middle.
+pub const sorting_heats: List<Move> = [:heat([0, 1, 2, 3]), :heat([3, 4, 5, 6]), :heat([6, 7, 8])]
+
+pub const quick_rock_pool: List<Move> = sorting_heats + [:announcement([4])]
 
 // This is one under par.
 pub const quick_half_tide: List<Move> = [
