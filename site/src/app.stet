@@ -3,6 +3,7 @@ import widgets/tabs
 import widgets/toasts
 import ./announcing
 import ./coaching
+import ./damage
 import ./keys
 import ./logbook { Logbook }
 import ./progress { Seen }
@@ -12,6 +13,7 @@ import ./rules/coach { suggest }
 import ./rules/current { decide }
 import ./rules/goal { refute }
 import ./rules/practice_game { PracticeGame }
+import ./save
 import ./showing
 import ./views/chart { Chart }
 import ./views/masthead { Masthead }
@@ -45,8 +47,8 @@ claim never uses PracticeGame.arrange except [showing.arrange]
 claim before showing.arrange(order) { order == regatta.picks }
 
 // Nothing is saved during a debrief or a practice.
-claim before progress.change(_) { showing.mode is :real }
-claim never uses Storage.set except [progress.change]
+claim before save.change(_) { showing.mode is :real }
+claim never uses Storage.set except [save.change]
 
 // The coach only speaks once the attempt is marked as coached, or is won.
 claim before suggest(_, _) {
@@ -71,7 +73,7 @@ claim never uses Logbook.start_over except [progress.start_over]
 claim never uses Storage.set except [progress.open, progress.record, progress.start_over]
 
 // The page never writes over a save without looking for damage in it.
-claim before Storage.set(_, _, _) { progress.check_for_damage called }
+claim before Storage.set(_, _, _) { damage.check called }
 
 view Page() {
   <div class="page dark" on.keydown={keys.press(event)}>

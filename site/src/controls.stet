@@ -23,7 +23,9 @@ pub fn choose(swimmer: Swimmer) {
 
 pub fn go_to(round: Round) {
   if round == regatta.round { return }
-  leave_attempt()
+
+  // Opening a round saves, and nothing may be saved during a debrief or a practice.
+  showing.show_real()
   progress.open(round)
 }
 
@@ -48,7 +50,6 @@ pub action start_over() {
     decline: decline,
   ) else return
   progress.start_over(agreed)
-  clear_stage()
 }
 
 pub fn begin_practice() {
@@ -61,15 +62,17 @@ pub fn leave_practice() {
   showing.leave_practice()
 }
 
-// Drops all that's about the open attempt and isn't saved.
-pub fn leave_attempt() {
-  claim showing.mode is :real
+// Drops all that's under way when another round is opened, this one is started over, or another tab
+// changes it. A file's tasks run before the page is drawn, so a stage that's behind never shows.
+task catch_up {
+  run while progress.is_stage_behind
 
   // An open question goes with the action that's waiting for its answer.
   start_over.stop()
   coaching.ask.stop()
   clear_stage()
   showing.show_real()
+  progress.restage()
 }
 
 // A half-made heat or announcement means nothing once the game under it has changed.

@@ -4,6 +4,8 @@ import json { Json }
 import ./rules/game { Game, Move, PearlCount }
 import ./rules/round { Round }
 
+pub const save_key = "heats-in-the-kelp"
+
 // `seed` decides the draw of creatures.
 pub data Attempt { seed: Int, moves: List<Move> = [] }
 Attempt is Json

@@ -158,3 +158,16 @@ test "a race gets no commentary once another tab has started the round over" {
   wait(3s)
   expect figure(tab, "message") == "Pick up to 4 swimmers below for heat 1."
 }
+
+test "each of another tab's changes is caught up with, even after one that had nothing to drop" {
+  tab = open_with(in_rock_pool([]))
+  plant(tab, in_rock_pool(sorting_heats[..1]))
+  for heats in 2..=3 {
+    wait(100ms)
+    Business.picking.begin(tab)
+    expect not is_stage_clear(tab)
+    plant(tab, in_rock_pool(sorting_heats[..heats]))
+    always(() => results(tab).size < heats or is_stage_clear(tab), () => wait(100ms))
+    expect results(tab).size == heats
+  }
+}

@@ -1,9 +1,9 @@
 // The title, and a tab for each round.
 import widgets/tabs
 import ../controls
-import ../progress
 import ../regatta
 import ../rules/round { Round }
+import ../save
 import ./help { Help }
 import ./pearls { Pearls }
 
@@ -30,7 +30,7 @@ pub view Masthead() {
     >
       view label(round) {
         <span id="round-{round.name}" class="round" data-round={round.name}>
-          {round.title}<Pearls count={progress.logbook.best_pearls(round)}/>
+          {round.title}<Pearls count={save.logbook.best_pearls(round)}/>
         </span>
       }
     </tabs.Tabs>
