@@ -46,11 +46,9 @@ claim never uses PracticeGame.play except [showing.play]
 claim never uses PracticeGame.arrange except [showing.arrange]
 claim before showing.arrange(order) { order == regatta.picks }
 
-// Nothing is saved during a debrief or a practice.
-claim before save.change(_) { showing.mode is :real }
-claim never uses Storage.set except [save.change]
-
-// The coach only speaks once the attempt is marked as coached, or is won.
+// The coach only speaks once the attempt is marked as coached, or is won. This goes by the calls
+// that came first in the same handler, task or view. So code that may reach `suggest`, as the pace
+// and a heat's mark do, makes one of these calls even where its answer is certain.
 claim before suggest(_, _) {
   progress.record(:hint) returned true
     or coaching.was_asked returned true
@@ -70,7 +68,14 @@ claim never uses dialog.confirm except [question.ask]
 // There's no other way to save a move, or to wash one away.
 claim never uses Logbook.record except [progress.record]
 claim never uses Logbook.start_over except [progress.start_over]
-claim never uses Storage.set except [progress.open, progress.record, progress.start_over]
+
+// The first of these says that every write goes through `save.change`, so that a claim about that
+// covers them all. The second says who may call it, since its caller could replace the whole save.
+claim never uses Storage.set except [save.change]
+claim never uses save.change except [progress.open, progress.record, progress.start_over]
+
+// Nothing is saved during a debrief or a practice.
+claim before save.change(_) { showing.mode is :real }
 
 // The page never writes over a save without looking for damage in it.
 claim before Storage.set(_, _, _) { damage.check called }

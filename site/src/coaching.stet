@@ -4,6 +4,7 @@ import ./question
 import ./regatta
 import ./rules/coach { suggest }
 
+// The claim in app.stet about when the coach speaks looks for a call of this.
 fn was_asked() -> Bool {
   claim result == progress.game.is_coached
 

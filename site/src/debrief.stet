@@ -19,7 +19,8 @@ pub live next_heat: Heat = if showing.mode is :debrief(step) {
   []
 }
 
-// This is empty if the answer was already proved.
+// This is empty if the answer was already proved. Only a win has a debrief, but the claim in
+// app.stet about when the coach speaks needs `is_won` to be called, here and in `find_paces`.
 pub live coach_heat: List<Swimmer> = if showing.mode is :debrief(step) and progress.is_won() {
   suggest(step.game.evidence, step.game.round) else []
 } else {

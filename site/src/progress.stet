@@ -21,6 +21,8 @@ pub live is_stage_behind = @staged != @seen
 
 pub fn restage() { @staged = @seen }
 
+// The claim in app.stet about when the coach speaks looks for a call of this. `Game.is_won`
+// wouldn't do there, since it could have been asked of a practice.
 pub fn is_won() -> Bool {
   claim result == @game.is_won()
 

@@ -6,6 +6,8 @@ import ../rules/mark { Mark, mark_of }
 pub view Cost(step: Int) {
   // The mark may take a word from the coach, so it follows this and not every pace that comes in.
   live rise = debrief.rise_after(step)
+
+  // The win is certain, but the claim in app.stet about when the coach speaks needs this call.
   live mark: Mark? = if @rise is some(rise) and progress.is_won() {
     mark_of(progress.game, step, rise)
   } else {
