@@ -26,7 +26,7 @@ pub var notice = ""
 pub live round: Round = progress.round
 pub live cast: List<Creature> = draw(progress.attempt.seed, @round.size)
 pub live names: List<Text> = @cast.map(creature => creature.title)
-pub live is_racing = swim.running
+pub live is_racing = show_race.running
 
 // The game that's on the stage, with the result of any race that's under way.
 live latest: Game = match showing.mode {
@@ -43,7 +43,7 @@ pub live can_race = not @is_racing and @game.can_race(@picks)
 
 // Stops any race, and leaves the course empty.
 pub fn clear_course() {
-  swim.stop()
+  show_race.stop()
   @race = none
   clear_picks()
 }
@@ -71,20 +71,29 @@ fn set_picks(take swimmers: List<Swimmer>) {
   if not @is_racing { @race = none }
 }
 
-// The Current decides how the heat ends, unless it's arranged to end in the order of its lanes.
-pub action swim(is_arranged: Bool = false) {
+// Runs a heat of the picks, and the Current decides how it ends.
+pub fn swim() {
+  if not @can_race { return }
+  before = copy @game
+  heat = decide(before.evidence, @round.goal, @picks)
+  if showing.play(:heat(heat)) { show_race(heat, before) }
+}
+
+// Runs a heat of the picks in a practice, which ends in the order of its lanes.
+pub fn swim_in_order() {
+  if not @can_race { return }
+  before = copy @game
+  match showing.arrange(@picks) {
+    none => show_race(@picks, before)
+    some(:clash(faster, slower)) => @notice = wording.clash(faster, slower, @names)
+    some(:cannot_race) => panic("the picks can race")
+  }
+}
+
+// Shows the picks swimming a heat that has already been added to the game.
+action show_race(heat: Heat, before: Game) {
   skip if running
 
-  before = copy @latest
-  if not before.can_race(@picks) { return }
-  if is_arranged and wording.clash(before.evidence, @picks, @names) is some(reason) {
-    @notice = reason
-    return
-  }
-
-  heat = if is_arranged { copy @picks } else { decide(before.evidence, @round.goal, @picks) }
-  counts = if is_arranged { showing.arrange(heat) } else { showing.play(:heat(heat)) }
-  if not counts { return }
   @race = Race { lanes: @picks, heat, before }
   @picks = []
   if not Window.matches_media("(prefers-reduced-motion: reduce)") { await sleep(race_time) }

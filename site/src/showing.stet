@@ -3,7 +3,7 @@
 import ./progress
 import ./rules/evidence { Heat }
 import ./rules/game { Game, Move }
-import ./rules/practice_game { PracticeGame }
+import ./rules/practice_game { PracticeGame, Refusal }
 
 // A step of a debrief. `game` is the real win as it stood after `number` heats.
 pub data Step { number: Int, game: Game }
@@ -43,7 +43,8 @@ pub fn play(move: Move) -> Bool {
   true
 }
 
-// Returns false if the heat can't end in this order. It then doesn't count.
-pub fn arrange(order: Heat) -> Bool {
-  if edit @mode is :practice(_, played) { played.arrange(order) } else { false }
+// Runs a heat in the practice that ends in this order, or says why it can't.
+pub fn arrange(order: Heat) -> Refusal? {
+  if edit @mode is :practice(_, played) { return played.arrange(order) }
+  panic("only a practice can arrange a heat")
 }

@@ -1,5 +1,4 @@
 // The sentences that the page works out from the evidence. `names` has a name for each swimmer.
-import ./rules/current { is_lineup }
 import ./rules/evidence { Evidence }
 import ./rules/game { Game }
 import ./rules/goal { Goal, contenders, is_ruled_out, span_of }
@@ -79,17 +78,9 @@ fn is_foregone(evidence: Evidence, picks: [Swimmer]) -> Bool {
   picks.all(a => picks.all(b => a == b or evidence.beats(a, b) or evidence.beats(b, a)))
 }
 
-// Says why a heat can't end in this order, if it goes against the earlier ones.
-pub fn clash(evidence: Evidence, order: [Swimmer], names: [Text]) -> Text? {
-  claim if is_lineup(evidence, order) { (result is none) == evidence.allows(order) }
-
-  for at, later in order {
-    if order[..at].first_where(earlier => evidence.beats(later, earlier)) is some(earlier) {
-      return "They can't finish in this order: {names[later]} must be faster than {names[earlier]}."
-    }
-  }
-
-  none
+// Says why an arranged heat was refused.
+pub fn clash(faster: Swimmer, slower: Swimmer, names: [Text]) -> Text {
+  "They can't finish in this order: {names[faster]} must be faster than {names[slower]}."
 }
 
 pub fn finish(heat: [Swimmer], names: [Text]) -> Text {

@@ -1,8 +1,9 @@
 // A game that's played in a practice, where the player may also arrange how a heat ends. That isn't
 // a `Move`, so no save can hold one.
-import ./evidence { Heat, fits }
+import ./current { is_lineup }
+import ./evidence { Evidence, Heat, fits }
 import ./game { Game, Move }
-import ./ranking { Ranking }
+import ./ranking { Ranking, Swimmer }
 
 // `arranged` has the position of each arranged heat among the game's heats.
 pub type PracticeGame { pub readonly game: Game, pub readonly arranged: List<Int> }
@@ -33,18 +34,22 @@ spec fn after_move(game: Game, move: Move) -> Game {
   next
 }
 
-// Runs a heat that ends in this order. Returns false if it can't be run, or can't end that way.
-pub fn PracticeGame.arrange(edit self, order: Heat) -> Bool {
+// Why an order was refused. A clash has two swimmers whom the order puts the wrong way round.
+pub type Refusal = cannot_race | clash(faster: Swimmer, slower: Swimmer)
+
+// Runs a heat that ends in this order, or says why it can't.
+pub fn PracticeGame.arrange(edit self, order: Heat) -> Refusal? {
   spec before = old @game
 
   // An order is only refused if no ranking fits both it and the earlier heats.
-  claim result
+  claim (result is none)
     == (before.can_race(order) and any ranking: Ranking {
       fits(ranking, before.round.size, before.evidence.heats)
         and fits(ranking, before.round.size, [order])
     })
 
-  claim if result {
+  claim (result == :cannot_race) == not before.can_race(order)
+  claim if result is none {
     @game.evidence.heats == before.evidence.heats + [order]
       and @arranged == old @arranged + [before.evidence.heats.size]
   } else {
@@ -54,7 +59,8 @@ pub fn PracticeGame.arrange(edit self, order: Heat) -> Bool {
   claim @game.round == before.round and @game.false_calls == before.false_calls
   claim @game.winners == before.winners
 
-  if not @game.can_race(order) or not @game.evidence.allows(order) { return false }
+  if not @game.can_race(order) { return :cannot_race }
+  if first_clash(@game.evidence, order) is some(clash) { return clash }
   number = @game.evidence.heats.size
   @game.play(:heat(order))
   @arranged.push(number)
@@ -62,5 +68,18 @@ pub fn PracticeGame.arrange(edit self, order: Heat) -> Bool {
   // A ranking that fits all the heats now is one that the claim asks for.
   spec witness = @game.evidence.ranking()
   prove fits(witness, before.round.size, before.evidence.heats)
-  true
+  none
+}
+
+fn first_clash(evidence: Evidence, order: [Swimmer]) -> Refusal? {
+  claim if is_lineup(evidence, order) { (result is none) == evidence.allows(order) }
+  claim result != :cannot_race
+
+  for at, later in order {
+    if order[..at].first_where(earlier => evidence.beats(later, earlier)) is some(earlier) {
+      return :clash(faster: later, slower: earlier)
+    }
+  }
+
+  none
 }

@@ -91,11 +91,7 @@ view HeatButtons() {
     "Clear"
   </button>
   if showing.mode is :practice(_, _) {
-    <button
-      class="arrange"
-      disabled={not regatta.can_race}
-      on.click={regatta.swim(is_arranged: true)}
-    >
+    <button class="arrange" disabled={not regatta.can_race} on.click={regatta.swim_in_order()}>
       "Swim in this order"
     </button>
   }
