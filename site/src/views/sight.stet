@@ -12,14 +12,22 @@ pub var is_stage_loose = false
 pub action follow_focus() {
   restart if running
 
-  for (caption, stage) in [(false, false), (true, false), (true, true)] {
-    @is_caption_loose = caption
-    @is_stage_loose = stage
-    await next_draw()
-    swimmer = document.query_selector(":is(.token, .starter, .holder):focus-visible") else return
-    swimmer.scroll_into_view(block: :nearest, inline: :nearest)
-    if not swimmer.matches(".token") or scroll_clear(swimmer) { return }
-  }
+  // This also runs when the focus leaves a swimmer, which is how both come to stick again.
+  @is_caption_loose = false
+  @is_stage_loose = false
+  if await scroll_to_focus() { return }
+  @is_caption_loose = true
+  if await scroll_to_focus() { return }
+  @is_stage_loose = true
+  _ = await scroll_to_focus()
+}
+
+// Returns false if a swimmer has the focus and needs more room.
+fn scroll_to_focus() -> Bool {
+  await next_draw()
+  swimmer = document.query_selector(":is(.token, .starter, .holder):focus-visible") else return true
+  swimmer.scroll_into_view(block: :nearest, inline: :nearest)
+  not swimmer.matches(".token") or scroll_clear(swimmer)
 }
 
 // Scrolls one of the diagram's swimmers to between the stage and whatever lies over the window's
