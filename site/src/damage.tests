@@ -4,6 +4,8 @@ import test_tabs { BrowserTab, TabStorageArea, css, open_tab, wait }
 import ./planting { open_with, plant, reload_with, saved_text }
 import ./player { Deed, open_round, race, results, win_with_the_coach }
 import ./rules/round { Round }
+import ./views/sight { tab_through }
+import ./views/windows { is_in_sight }
 
 with test_tabs
 
@@ -261,28 +263,22 @@ test "a notice that was dismissed stays away, even if the save can't be replaced
 
 test "the notice is in sight at each of the page's layouts, and play goes on beside it" {
   set_time_limit(120s)
-  (width, height) = each((320, 568), (390, 800), (800, 700), (1280, 800))
+  window = each((320, 568), (390, 800), (800, 700), (1280, 800))
   tab = open_with("seaweed")
-  tab.resize(width, height)
+  tab.resize(window.0, window.1)
   tab.reload()
   wait(1m)
   notice = tab.bounding_box(css(".toast"))
-  expect notice.x >= 0.0 and notice.x + notice.width <= F64(width)
-  expect notice.y >= 0.0 and notice.y + notice.height <= F64(height)
+  expect is_in_sight(tab, css(".toast"), window)
   expect not notice.overlaps(tab.bounding_box(css(".rounds")))
 
   // On a phone the caption's box sticks under the notice, and its two lines take the top 39 pixels.
-  if width < 640 {
+  if window.0 < 640 {
     expect tab.bounding_box(css("#dossier")).y + 39.0 <= notice.y
   }
 
   expect race(tab, "Aria Xeno").size == 2
-  tab.focus(css(".token[data-name=Aria]"))
-  for _ in 1..24 {
-    tab.press("tab")
-    expect not notice.overlaps(tab.bounding_box(css(".token:focus")))
-  }
-
+  tab_through(tab, window)
   tab.scroll_by(css(".token:focus"), 0.0, 2000.0)
   wait(1s)
   for part in [".results button", ".results li"] {

@@ -83,32 +83,3 @@ test "each initial picks its own swimmer, with or without Shift, but not with Ct
     tab.press("escape")
   }
 }
-
-test "the swimmer with the focus is never hidden under the course or the caption" {
-  set_time_limit(120s)
-  (width, height) = each((800, 700), (640, 600), (390, 800), (320, 600), (1280, 800))
-  tab = open_tab("/")
-  tab.resize(width, height)
-  tab.set_reduced_motion(true)
-  open_round(tab, "needle")
-
-  // The diagram is made tall by separate heats, and on a phone by ones that form a chain.
-  names = field(tab)
-  var last_home = names[0]
-  for at, three in names.chunks(3) {
-    lineup: List<Text> = if width < 640 and at > 0 { three[..2] + [last_home] } else { three }
-    for name in lineup { tab.press(name.first_bytes(1).lower_ascii()) }
-    tab.press("enter")
-    last_home = results(tab)[at][2]
-  }
-
-  tab.focus(css(".token[data-name=Aria]"))
-  for key in ["tab", "shift+tab"] {
-    for _ in 1..names.size {
-      tab.press(key)
-      focused = tab.bounding_box(css(".token:focus"))
-      expect not focused.overlaps(tab.bounding_box(css("#stage")))
-      expect not focused.overlaps(tab.bounding_box(css("#dossier")))
-    }
-  }
-}

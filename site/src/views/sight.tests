@@ -1,13 +1,12 @@
 // A swimmer who gets the focus by keyboard is wholly in sight, with its name.
-import test_tabs { BoundingBox, BrowserTab, css, wait }
-import ../planting { open_after, plant, saved_after }
-import ../player { choose_heat, results }
+import test_tabs { BrowserTab, css, open_tab, wait }
+import ../planting { plant, saved_after }
+import ../player { choose_heat, field, open_round, results }
 import ../rules/game { Move }
 import ../rules/wins { slow_narrows }
+import ./windows { WindowSize, box_of, each_window, is_in_sight, is_inside, open_in }
 
 with test_tabs
-
-type WindowSize = (Int, Int)
 
 // This puts all 24 in one chain.
 const chain: List<Move> = [
@@ -15,43 +14,30 @@ const chain: List<Move> = [
   :heat([12, 13, 14, 15]), :heat([15, 16, 17, 18]), :heat([18, 19, 20, 21]), :heat([21, 22, 23]),
 ]
 
-fn open_in(window: WindowSize, moves: [Move]) -> BrowserTab {
-  tab = open_after(:narrows, moves)
-  tab.set_reduced_motion(true)
-  tab.resize(window.0, window.1)
+fn debrief_at(step: Int, window: WindowSize) -> BrowserTab {
+  tab = open_in(window, slow_narrows)
+  tab.click("Debrief")
+  choose_heat(tab, step + 1)
   tab
 }
 
 fn practice_from_step_8(window: WindowSize) -> BrowserTab {
-  tab = open_in(window, slow_narrows)
-  tab.click("Debrief")
-  choose_heat(tab, 9)
+  tab = debrief_at(8, window)
   tab.click("Try from here")
   tab
-}
-
-fn is_inside(box: BoundingBox, frame: BoundingBox) -> Bool {
-  frame.x <= box.x
-    and box.x + box.width <= frame.x + frame.width
-    and frame.y <= box.y
-    and box.y + box.height <= frame.y + frame.height
-}
-
-fn is_in_window(box: BoundingBox, window: WindowSize) -> Bool {
-  is_inside(box, BoundingBox { x: 0.0, y: 0.0, width: F64(window.0), height: F64(window.1) })
 }
 
 fn expect_focus_in_sight(tab: BrowserTab, window: WindowSize) {
   frame = tab.bounding_box(css(".chart .scroller"))
   covers = tab.bounding_boxes(css("#stage, #dossier, .toast"))
   for part in tab.bounding_boxes(css(".token:focus, .token:focus :is(.name, .count)")) {
-    expect is_in_window(part, window) and is_inside(part, frame)
+    expect is_inside(part, box_of(window)) and is_inside(part, frame)
     for cover in covers { expect not part.overlaps(cover) }
   }
 }
 
 // Presses Tab through all 24 swimmers and back again, and looks at each.
-fn tab_through(tab: BrowserTab, window: WindowSize) {
+pub fn tab_through(tab: BrowserTab, window: WindowSize) {
   tab.focus(css(".token[data-name=Aria]"))
   tab.press("shift+tab")
   for key in List.filled(24, "tab") + List.filled(23, "shift+tab") {
@@ -68,12 +54,40 @@ test "Tab shows each swimmer wholly, where the diagram scrolls sideways" {
   tab_through(tab, window)
 }
 
+test "Tab shows each swimmer wholly, where the diagram is tall" {
+  set_time_limit(120s)
+  window = each((800, 700), (640, 600), (390, 800), (320, 600), (1280, 800))
+  tab = open_tab("/")
+  tab.resize(window.0, window.1)
+  tab.set_reduced_motion(true)
+  open_round(tab, "needle")
+
+  // The diagram is made tall by separate heats, and on a phone by ones that form a chain.
+  names = field(tab)
+  var last_home = names[0]
+  for at, three in names.chunks(3) {
+    lineup: List<Text> = if window.0 < 640 and at > 0 { three[..2] + [last_home] } else { three }
+    for name in lineup { tab.press(name.first_bytes(1).lower_ascii()) }
+    tab.press("enter")
+    last_home = results(tab)[at][2]
+  }
+
+  tab_through(tab, window)
+}
+
+test "Tab shows each swimmer wholly, under a debrief's controls or a practice's label" {
+  set_time_limit(120s)
+  window = each((320, 568), (320, 640), (800, 700), (1280, 500))
+  tab = if each(false, true) { practice_from_step_8(window) } else { debrief_at(8, window) }
+  tab_through(tab, window)
+}
+
 test "at 400% zoom, Tab shows each swimmer in a practice, and Swim! can still be pressed" {
   set_time_limit(120s)
   tab = practice_from_step_8((320, 256))
   tab_through(tab, (320, 256))
   for key in "enter tab enter shift+tab shift+tab shift+tab".words() { tab.press(key) }
-  expect tab.is_focused("Swim!") and is_in_window(tab.bounding_box("Swim!"), (320, 256))
+  expect tab.is_focused("Swim!") and is_in_sight(tab, "Swim!", (320, 256))
   tab.press("enter")
   wait(3s)
   expect results(tab).size == 9
@@ -86,9 +100,7 @@ test "a practice's label and buttons stay in sight beside the focus, if there's 
   tab.focus(css(".token[data-name=Aria]"))
   for _ in 1..24 {
     tab.press("tab")
-    for box in tab.bounding_boxes(css("#practice, #stage button")) {
-      expect is_in_window(box, window)
-    }
+    expect is_in_sight(tab, css("#practice, #stage button"), window)
   }
 }
 
@@ -99,12 +111,7 @@ fn Scene.open(self, window: WindowSize) -> BrowserTab {
   match self {
     :fresh => open_in(window, [])
     :chained => open_in(window, chain)
-    :debriefing => {
-      tab = open_in(window, slow_narrows)
-      tab.click("Debrief")
-      choose_heat(tab, 8)
-      tab
-    }
+    :debriefing => debrief_at(7, window)
     :practicing_with_notice => {
       tab = practice_from_step_8(window)
       damaged = saved_after(:narrows, slow_narrows).replace(`"narrows":2`, `"narrows":2.5`)
@@ -116,12 +123,7 @@ fn Scene.open(self, window: WindowSize) -> BrowserTab {
   }
 }
 
-// The shortest window of each of the page's layouts.
-fn each_window() -> WindowSize {
-  each((320, 256), (640, 256), (940, 256), (320, 600), (640, 600))
-}
-
-test "in any scene and at each of the page's layouts, Tab shows each swimmer wholly" {
+test "in any scene and any window, Tab shows each swimmer wholly" {
   set_time_limit(240s)
   window = each_window()
   tab_through(each(Scene.all).open(window), window)
@@ -139,6 +141,16 @@ test "the swimmer with the focus stays in sight as the diagram changes" {
     wait(1s)
     expect_focus_in_sight(tab, window)
   }
+}
+
+test "only as much gives way as the focus needs, and it sticks again once the focus leaves" {
+  set_time_limit(120s)
+  (height, loose) = each((568, (0, 0)), (256, (1, 0)), (200, (1, 1)))
+  tab = Scene.practicing_with_notice.open((320, height))
+  tab.press_in(css(".token[data-name=Aria]"), "tab")
+  expect (tab.count(css("#dossier.loose")), tab.count(css("#stage.loose"))) == loose
+  for _ in 0..2 { tab.press("shift+tab") }
+  expect tab.count(css(".token:focus, .loose")) == 0
 }
 
 test "a swimmer in a practice's lanes or on its podium is in sight too, when it has the focus" {
@@ -161,7 +173,7 @@ test "a swimmer in a practice's lanes or on its podium is in sight too, when it 
     if tab.count(css(":is(.starter, .holder):focus")) == 0 { continue }
     seen += 1
     for part in tab.bounding_boxes(css(":focus, :focus .name, :focus + .block b")) {
-      expect is_in_window(part, window) and not part.overlaps(tab.bounding_box(css(".toast")))
+      expect is_inside(part, box_of(window)) and not part.overlaps(tab.bounding_box(css(".toast")))
     }
   }
 }

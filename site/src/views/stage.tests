@@ -1,38 +1,21 @@
 // What stays in sight during a debrief and a practice, at each of the page's layouts.
 import test_tabs { BrowserTab, css, wait }
 import ../planting { open_after }
-import ../player { call_out, choose_heat, field, figure, play_again }
+import ../player { call_out, figure, play_again }
 import ../rules/game { Move }
 import ../rules/wins { slow_narrows, won_by_coach }
+import ./windows { WindowSize, each_window, is_across, is_in_sight, open_in }
 
 with test_tabs
 
-fn each_window() -> (Int, Int) {
-  each((320, 568), (320, 640), (390, 800), (568, 320), (800, 700), (1280, 500))
-}
-
-fn open_debrief_in(window: (Int, Int)) -> BrowserTab {
-  tab = open_after(:narrows, slow_narrows)
-  tab.resize(window.0, window.1)
-  tab.set_reduced_motion(true)
+fn open_debrief_in(window: WindowSize) -> BrowserTab {
+  tab = open_in(window, slow_narrows)
   expect is_across(tab, "Debrief", window) and is_across(tab, "Next round", window)
   tab.click("Debrief")
   tab
 }
 
-fn is_across(tab: BrowserTab, target: Str, window: (Int, Int)) -> Bool {
-  box = tab.bounding_box(target)
-  0.0 <= box.x
-    and box.x + box.width <= F64(window.0)
-    and not tab.overflows_horizontally(css("html"))
-}
-
-fn is_in_sight(tab: BrowserTab, target: Str, window: (Int, Int)) -> Bool {
-  box = tab.bounding_box(target)
-  is_across(tab, target, window) and 0.0 <= box.y and box.y + box.height <= F64(window.1)
-}
-
-fn scroll_to_diagram_foot(tab: BrowserTab, window: (Int, Int)) {
+fn scroll_to_diagram_foot(tab: BrowserTab, window: WindowSize) {
   chart = tab.bounding_box(css(".chart"))
   tab.scroll_by(css("html"), 0.0, chart.y + chart.height - F64(window.1))
   wait(500ms)
@@ -69,18 +52,6 @@ test "a practice's buttons share one row on a phone, with their words inside the
   for button in ["Coach", "Clear", "Swim in this order", "Swim!"] {
     expect is_in_sight(tab, button, window) and not tab.overflows_horizontally(button)
     expect tab.bounding_box(button).y == tab.bounding_box("Swim!").y
-  }
-}
-
-test "the swimmer with the focus is never hidden under a debrief's controls or a practice's label" {
-  set_time_limit(120s)
-  tab = open_debrief_in(each((320, 568), (320, 640), (800, 700), (1280, 500)))
-  choose_heat(tab, 9)
-  if each(false, true) { tab.click("Try from here") }
-  tab.focus(css(".token[data-name=Xeno]"))
-  for _ in 1..field(tab).size {
-    tab.press("shift+tab")
-    expect not tab.bounding_box(css(".token:focus")).overlaps(tab.bounding_box(css("#stage")))
   }
 }
 
