@@ -38,7 +38,7 @@ main { display: grid; flex: 1 }
   min-width: 0;
   margin: 0;
   padding: 0;
-  grid-template: "stage brief" auto "chart results" 1fr / minmax(0, 1fr) 300px;
+  grid-template: "stage brief" auto "diagram results" 1fr / minmax(0, 1fr) 300px;
   gap: 12px;
 }
 
@@ -47,7 +47,7 @@ main { display: grid; flex: 1 }
 
 .stage { grid-area: stage }
 .brief { grid-area: brief }
-.chart { grid-area: chart }
+.diagram { grid-area: diagram }
 .results { grid-area: results; contain: size }
 
 .panel { border: 1px solid var(--rim); border-radius: 16px; background: #052638c4 }
@@ -70,7 +70,7 @@ dialog kbd { border-color: var(--rim); color: var(--foam) }
   :root:has(.toast) { --notice-room: 76px }
 
   .page { gap: 4px; padding: 6px 8px calc(16px + var(--notice-room)) }
-  .board { grid-template: "brief" auto "stage" auto "chart" 1fr "results" auto / minmax(0, 1fr); gap: 8px }
+  .board { grid-template: "brief" auto "stage" auto "diagram" 1fr "results" auto / minmax(0, 1fr); gap: 8px }
   .results { contain: none }
 }
 

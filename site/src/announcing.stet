@@ -6,12 +6,12 @@ import ./showing
 
 pub data Rebuttal { named: List<Swimmer>, ranking: Ranking }
 
-// There's a step for each place to be named, and none unless an announcement is being made.
-pub var steps: List<Swimmer?> = []
+// Who has been named for each place. It's empty unless an announcement is being made.
+pub var places: List<Swimmer?> = []
 pub var rebuttal: Rebuttal? = none
 
-pub live is_open = not @steps.is_empty()
-pub live named: List<Swimmer> = @steps.filter_map(step => step)
+pub live is_open = not @places.is_empty()
+pub live named: List<Swimmer> = @places.filter_map(place => place)
 pub live is_ready = regatta.game.can_announce(@named)
 
 pub live can_begin = not @is_open and not regatta.is_racing and not regatta.game.is_won()
@@ -19,21 +19,21 @@ pub live can_begin = not @is_open and not regatta.is_racing and not regatta.game
 pub fn begin() {
   if not @can_begin { return }
   regatta.clear_picks()
-  @steps = List.filled(regatta.round.goal.place_count(), none)
+  @places = List.filled(regatta.round.goal.place_count(), none)
 }
 
 pub fn cancel() {
-  @steps = []
+  @places = []
   @rebuttal = none
 }
 
-// A swimmer takes the first free step, or the last one if they're all taken.
+// A swimmer takes the first free place, or the last one if they're all taken.
 pub fn toggle(swimmer: Swimmer) {
   if not @is_open { return }
-  if @steps.find(swimmer) is some(at) {
-    @steps[at] = none
+  if @places.find(swimmer) is some(at) {
+    @places[at] = none
   } else {
-    @steps[@steps.find(none) else @steps.size - 1] = swimmer
+    @places[@places.find(none) else @places.size - 1] = swimmer
   }
 }
 
@@ -43,5 +43,5 @@ pub fn announce() {
   answer = refute(regatta.game.evidence, regatta.round.goal, called)
   if not showing.play(:announcement(called)) { return }
   @rebuttal = answer.map(ranking => Rebuttal { named: called, ranking })
-  @steps = []
+  @places = []
 }

@@ -12,7 +12,7 @@ test "seven good heats prove the podium, and then the round is over" {
   expect tab.texts(css(".block")) == ["1st {podium[0]}", "2nd {podium[1]}", "3rd {podium[2]}"]
   expect figure(tab, "message") == "Proved in 7 heats. That's par."
   for at, name in podium {
-    expect tab.attribute(css(".step-{at} .portrait"), "data-creature") == name
+    expect tab.attribute(css(".place-{at} .portrait"), "data-creature") == name
   }
 
   pick(tab, "Aria Bobbin")
@@ -52,7 +52,7 @@ test "an announcement with no heats is answered too" {
   expect tab.count(css(".ranking")) == 0 and figure(tab, "false-calls") == "1"
 }
 
-test "one step can be changed without moving the others, and backing out is free" {
+test "one place can be changed without moving the others, and backing out is free" {
   tab = open_tab("/")
   tab.click("Name the podium")
   pick(tab, "Aria Bobbin Conga")

@@ -15,7 +15,7 @@ import ./rules/goal { refute }
 import ./rules/practice_game { PracticeGame }
 import ./save
 import ./showing
-import ./views/chart { Chart }
+import ./views/diagram { Diagram }
 import ./views/masthead { Masthead }
 import ./views/rebuttal { RebuttalDialog }
 import ./views/scenery { Scenery }
@@ -88,7 +88,7 @@ view Page() {
       <tabs.Panel id="rounds" class="board">
         <Brief/>
         <Stage/>
-        <Chart/>
+        <Diagram/>
         <Results/>
       </tabs.Panel>
     </main>

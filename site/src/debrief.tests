@@ -145,7 +145,7 @@ fn shown_paces(tab: BrowserTab) -> Text { at_each_step(tab, () => figure(tab, "p
 fn marks(tab: BrowserTab) -> List<Text> {
   var marked = List<Text>()
   for number in 1..=tab.count(css(".results li")) {
-    for mark in tab.texts(css(".results li:nth-child({number}) .cost")) {
+    for mark in tab.texts(css(".results li:nth-child({number}) .heat-mark")) {
       marked.push("{number} {mark}")
     }
   }
@@ -176,7 +176,7 @@ test "two heats in The Narrows cost one each, and the coach would have left out 
   advised = names_of(:narrows, [13, 14, 15, 16])
   expect tab.texts(css("#coach-next .name")) == advised
   expect tab.texts(css(".token.advised .name")) == advised.sorted()
-  expect tab.texts(css("#ran-next .cost")) == ["cost 1"]
+  expect tab.texts(css("#ran-next .heat-mark")) == ["cost 1"]
 }
 
 test "a heat in Half Tide saves one" {
@@ -189,10 +189,10 @@ test "a full heat of newcomers that moves the pace is marked as luck, wherever i
   expect marks(tab) == ["1 luck +1", "4 luck −1"] and shown_paces(tab) == "7 8 8 8 7 7 7 7"
   for (number, mark) in [(1, "luck +1"), (4, "luck −1")] {
     choose_heat(tab, number)
-    expect tab.texts(css("#ran-next .cost")) == [mark]
+    expect tab.texts(css("#ran-next .heat-mark")) == [mark]
   }
 
-  expect tab.count(css(".cost.luck")) == 3 and tab.count(css(".saved")) == 0
+  expect tab.count(css(".heat-mark.luck")) == 3 and tab.count(css(".saved")) == 0
   expect tab.has_text(css(".results"), "Luck can play a part in a cost or a saving too.")
 }
 
@@ -270,7 +270,7 @@ test "after 300 heats in The Deep Middle, the open step's pace comes first and t
   choose_heat(tab, 200)
   expect figure(tab, "step") == "Step 199 of 300" and figure(tab, "pace") == "…"
   wait(50ms)
-  expect figure(tab, "pace") == "202" and 0 < tab.count(css(".results .cost")) < 10
+  expect figure(tab, "pace") == "202" and 0 < tab.count(css(".results .heat-mark")) < 10
   expect drawn(tab, "line").count("M") == 2
   tab.press("left")
   expect figure(tab, "step") == "Step 198 of 300"

@@ -21,7 +21,7 @@ test "the coach's heats, picked by hand, win a practice in par and leave the rea
   (saved, real_heats) = (saved_text(tab), results(tab))
   try_from_step_4(tab)
   expect results(tab) == real_heats[..4]
-    and tab.count(css(".token.ran, .token.advised, .cost")) == 0
+    and tab.count(css(".token.ran, .token.advised, .heat-mark")) == 0
   for move in won_by_coach(:narrows, slow_narrows[..4])[4..] {
     play_in_narrows(tab, [move])
     expect is_practicing(tab)

@@ -21,7 +21,7 @@ pub var picks: List<Swimmer> = []
 pub var race: Race? = none
 
 // What has just happened. It's shown in place of the usual prompt.
-pub var notice = ""
+pub var remark = ""
 
 pub live round: Round = progress.round
 pub live cast: List<Creature> = draw(progress.attempt.seed, @round.size)
@@ -54,7 +54,7 @@ pub fn toggle(swimmer: Swimmer) {
   } else if @picks.size < @round.lanes {
     set_picks(@picks + [swimmer])
   } else {
-    @notice = "There's no room for {@names[swimmer]}. Take someone out first."
+    @remark = "There's no room for {@names[swimmer]}. Take someone out first."
   }
 }
 
@@ -62,12 +62,12 @@ pub fn clear_picks() { set_picks([]) }
 
 pub fn propose(lineup: [Swimmer], reason: Str) {
   set_picks(lineup)
-  @notice = reason
+  @remark = reason
 }
 
 fn set_picks(take swimmers: List<Swimmer>) {
   @picks = swimmers
-  @notice = ""
+  @remark = ""
   if not @is_racing { @race = none }
 }
 
@@ -85,7 +85,7 @@ pub fn swim_in_order() {
   before = copy @game
   match showing.arrange(@picks) {
     none => show_race(@picks, before)
-    some(:clash(faster, slower)) => @notice = wording.clash(faster, slower, @names)
+    some(:clash(faster, slower)) => @remark = wording.clash(faster, slower, @names)
     some(:cannot_race) => panic("the picks can race")
   }
 }
@@ -97,7 +97,7 @@ action show_race(heat: Heat, before: Game) {
   @race = Race { lanes: @picks, heat, before }
   @picks = []
   if not Window.matches_media("(prefers-reduced-motion: reduce)") { await sleep(race_time) }
-  @notice = wording.commentary(before, @latest.evidence, @names)
+  @remark = wording.commentary(before, @latest.evidence, @names)
 
   // The player may have begun to pick the next heat already.
   if not @picks.is_empty() { @race = none }

@@ -87,8 +87,8 @@ pub fn finish(heat: [Swimmer], names: [Text]) -> Text {
   heat.map(swimmer => names[swimmer]).join(" › ")
 }
 
-pub fn announcing_prompt(round: Round, steps: [Swimmer?]) -> Text {
-  at = steps.find(none) else return "It only counts if no other answer fits the results."
+pub fn announcing_prompt(round: Round, places: [Swimmer?]) -> Text {
+  at = places.find(none) else return "It only counts if no other answer fits the results."
   "Who must be {ordinal(round.goal.first_place(round.size) + at)}? Pick them below."
 }
 

@@ -43,7 +43,7 @@
 .placing b { padding: 1px 6px; border-radius: 8px; background: var(--foam); color: var(--deep) }
 .course:not(.racing) .racer { --fins: paused }
 
-.racing .racer { animation: swim 2.4s var(--pace) }
+.racing .racer { animation: swim 2.4s var(--easing) }
 .racing .racer :global(.portrait) { animation: wiggle 0.22s ease-in-out infinite alternate }
 .racing .racer::after {
   content: "";
@@ -52,10 +52,10 @@
   background: radial-gradient(circle, #0000 2px, #dffcffaa 2.5px 3px, #0000 3.5px) 0 0 / 12px 10px;
   mask: linear-gradient(90deg, #000, #0000);
 }
-.pace-0 { --pace: cubic-bezier(0.2, 0.35, 0.6, 0.7) }
-.pace-1 { --pace: cubic-bezier(0.45, 0.2, 0.7, 0.6) }
-.pace-2 { --pace: cubic-bezier(0.3, 0.6, 0.7, 0.45) }
-.pace-3 { --pace: cubic-bezier(0.5, 0.15, 0.5, 0.75) }
+.easing-0 { --easing: cubic-bezier(0.2, 0.35, 0.6, 0.7) }
+.easing-1 { --easing: cubic-bezier(0.45, 0.2, 0.7, 0.6) }
+.easing-2 { --easing: cubic-bezier(0.3, 0.6, 0.7, 0.45) }
+.easing-3 { --easing: cubic-bezier(0.5, 0.15, 0.5, 0.75) }
 
 @keyframes swim {
   from { left: calc(100% - 26px - var(--portrait)) }

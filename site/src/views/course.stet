@@ -36,9 +36,9 @@ view Starter(swimmer: Swimmer) {
   </button>
 }
 
-// Each swimmer has its own way of pacing a race, so the lead changes hands on the way.
+// The swimmers speed up and slow down differently, so the lead changes hands on the way.
 view Racer(swimmer: Swimmer, place: Int) {
-  <div class="racer pace-{swimmer % 4}" style.--place={place}>
+  <div class="racer easing-{swimmer % 4}" style.--place={place}>
     <Portrait creature={regatta.cast[swimmer]}/>
     if not regatta.is_racing {
       <span class="placing"><b>{ordinal(place)}</b>" {regatta.names[swimmer]}"</span>

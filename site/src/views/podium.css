@@ -11,10 +11,10 @@
   background: radial-gradient(ellipse 40% 130% at 50% 0, #ffeeb044, #0000), #0f6473aa;
 }
 
-.step { z-index: 1; display: flex; flex-direction: column; align-items: center; width: min(140px, 31%) }
-.step-0 { --medal: var(--gold); --tall: 0.42; order: 2 }
-.step-1 { --medal: #d5e3ea; --tall: 0.31; order: 1 }
-.step-2 { --medal: #e8a772; --tall: 0.22; order: 3 }
+.place { z-index: 1; display: flex; flex-direction: column; align-items: center; width: min(140px, 31%) }
+.place-0 { --medal: var(--gold); --tall: 0.42; order: 2 }
+.place-1 { --medal: #d5e3ea; --tall: 0.31; order: 1 }
+.place-2 { --medal: #e8a772; --tall: 0.22; order: 3 }
 
 .block {
   width: 100%;

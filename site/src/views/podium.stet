@@ -8,17 +8,17 @@ import ./portrait { Portrait }
 pub view Podium() {
   live round = regatta.round
   live is_won = regatta.game.is_won()
-  live steps: List<Swimmer?> = if @is_won {
+  live places: List<Swimmer?> = if @is_won {
     regatta.game.winners.map(winner => some(winner))
   } else {
-    announcing.steps
+    announcing.places
   }
 
   <div class="podium" class.won={@is_won}>
     if @is_won { <Confetti/> }
-    for at, step in @steps key at {
-      <div class="step step-{at}">
-        if step is some(swimmer) {
+    for at, holder in @places key at {
+      <div class="place place-{at}">
+        if holder is some(swimmer) {
           <button
             class="holder plain"
             key={swimmer}
@@ -33,7 +33,7 @@ pub view Podium() {
         }
         <div class="block">
           <b>{ordinal(@round.goal.first_place(@round.size) + at)}</b>
-          if step is some(swimmer) { " {regatta.names[swimmer]}" }
+          if holder is some(swimmer) { " {regatta.names[swimmer]}" }
         </div>
       </div>
     }

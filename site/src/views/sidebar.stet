@@ -7,7 +7,7 @@ import ../regatta
 import ../rules/goal { contenders }
 import ../showing
 import ../wording
-import ./cost { Cost }
+import ./heat_mark { HeatMark }
 import ./pace { PaceChart }
 
 pub view Brief() {
@@ -75,7 +75,7 @@ view DebriefedHeats(step: Int) {
             on.click={debrief.go_to(number)}
           >
             <span class="finish">{wording.finish(heat, regatta.names)}</span>
-            <Cost step={number}/>
+            <HeatMark step={number}/>
           </button>
         </li>
       }

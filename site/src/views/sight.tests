@@ -28,7 +28,7 @@ fn practice_from_step_8(window: WindowSize) -> BrowserTab {
 }
 
 fn expect_focus_in_sight(tab: BrowserTab, window: WindowSize) {
-  frame = tab.bounding_box(css(".chart .scroller"))
+  frame = tab.bounding_box(css(".diagram .scroller"))
   covers = tab.bounding_boxes(css("#stage, #dossier, .toast"))
   for part in tab.bounding_boxes(css(".token:focus, .token:focus :is(.name, .count)")) {
     expect is_inside(part, box_of(window)) and is_inside(part, frame)
@@ -50,7 +50,7 @@ test "Tab shows each swimmer wholly, where the diagram scrolls sideways" {
   set_time_limit(120s)
   (window, moves) = each(((360, 800), slow_narrows[..8]), ((1366, 768), chain[..]))
   tab = open_in(window, moves)
-  expect tab.overflows_horizontally(css(".chart .scroller"))
+  expect tab.overflows_horizontally(css(".diagram .scroller"))
   tab_through(tab, window)
 }
 

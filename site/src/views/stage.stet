@@ -27,10 +27,10 @@ live phase: Phase = match showing.mode {
 }
 
 live message: Text = match @phase {
-  :picking if regatta.notice.is_empty() => wording.lineup_prompt(regatta.game, regatta.picks)
-  :picking => regatta.notice
+  :picking if regatta.remark.is_empty() => wording.lineup_prompt(regatta.game, regatta.picks)
+  :picking => regatta.remark
   :racing => "They're off!"
-  :announcing => wording.announcing_prompt(regatta.round, announcing.steps)
+  :announcing => wording.announcing_prompt(regatta.round, announcing.places)
   :real_win => wording.victory(regatta.game)
   :practice_win(played) if played.arranged.is_empty() =>
     wording.practice_victory(played.game, progress.game)

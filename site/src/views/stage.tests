@@ -16,10 +16,10 @@ fn open_debrief_in(window: WindowSize) -> BrowserTab {
 }
 
 fn scroll_to_diagram_foot(tab: BrowserTab, window: WindowSize) {
-  chart = tab.bounding_box(css(".chart"))
-  tab.scroll_by(css("html"), 0.0, chart.y + chart.height - F64(window.1))
+  diagram = tab.bounding_box(css(".diagram"))
+  tab.scroll_by(css("html"), 0.0, diagram.y + diagram.height - F64(window.1))
   wait(500ms)
-  scrolled = tab.bounding_box(css(".chart"))
+  scrolled = tab.bounding_box(css(".diagram"))
   expect scrolled.y + scrolled.height <= F64(window.1) + 1.0
 }
 

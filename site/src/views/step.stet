@@ -5,7 +5,7 @@ import ../debrief
 import ../regatta
 import ../rules/ranking { Swimmer }
 import ../showing
-import ./cost { Cost }
+import ./heat_mark { HeatMark }
 import ./portrait { Portrait }
 
 pub view NextHeats(step: Int) {
@@ -14,7 +14,9 @@ pub view NextHeats(step: Int) {
       if debrief.next_heat.is_empty() {
         <p>"You ran no more heats, and named the {regatta.round.goal.name}."</p>
       } else {
-        <p><span class="ring ran"></span>"You ran next, as heat {step + 1}"<Cost step={step}/></p>
+        <p>
+          <span class="ring ran"></span>"You ran next, as heat {step + 1}"<HeatMark step={step}/>
+        </p>
         <Lineup swimmers={debrief.next_heat}/>
       }
     </div>

@@ -1,4 +1,4 @@
-.chart { display: flex; flex-direction: column; min-width: 0; padding: 10px 12px }
+.diagram { display: flex; flex-direction: column; min-width: 0; padding: 10px 12px }
 
 .legend { display: flex; justify-content: space-between; gap: 12px; padding: 0 6px 4px; color: var(--mist); font-size: 12px }
 .fast-end, .slow-end { font-weight: 600; white-space: nowrap }
@@ -132,7 +132,7 @@
 
 /* On a phone the diagram is turned on its side, with the fastest at the top. */
 @media (width < 640px) {
-  .chart { padding-inline: 4px }
+  .diagram { padding-inline: 4px }
   .legend { justify-content: center; text-align: center }
   .fast-end::before { content: "↑ " }
   .slow-end { display: none }

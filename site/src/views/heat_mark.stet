@@ -3,7 +3,7 @@ import ../progress
 import ../rules/mark { Mark, mark_of }
 
 // Marks the heat after this step, if it moved the pace.
-pub view Cost(step: Int) {
+pub view HeatMark(step: Int) {
   // The mark may take a word from the coach, so it follows this and not every pace that comes in.
   live rise = debrief.rise_after(step)
 
@@ -17,9 +17,9 @@ pub view Cost(step: Int) {
   shown = @mark else return
 
   match shown {
-    :cost(amount) => <span class="cost">"cost {amount}"</span>
-    :saved(amount) => <span class="cost saved">"saved {amount}"</span>
-    :luck(amount) => <span class="cost luck">"luck {signed(amount)}"</span>
+    :cost(amount) => <span class="heat-mark cost">"cost {amount}"</span>
+    :saved(amount) => <span class="heat-mark saved">"saved {amount}"</span>
+    :luck(amount) => <span class="heat-mark luck">"luck {signed(amount)}"</span>
   }
 }
 

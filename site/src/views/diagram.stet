@@ -18,14 +18,14 @@ live is_middle = regatta.round.goal == :middle
 live roster = everyone(regatta.cast.size).sorted_by(swimmer => Int(regatta.cast[swimmer]))
 live layout = lay_out(@evidence, @roster)
 
-pub view Chart() {
+pub view Diagram() {
   task follow_layout {
     restart on @layout
 
     sight.follow_focus()
   }
 
-  <section class="chart panel" aria-label="Who must be faster than whom">
+  <section class="diagram panel" aria-label="Who must be faster than whom">
     <Legend/>
     <div class="scroller">
       <div class="water" style.--columns={@layout.columns} style.--rows={@layout.rows}>

@@ -1,3 +1,0 @@
-.cost { flex: none; padding-inline: 6px; border-radius: 8px; background: var(--coral); color: var(--deep); font-size: 11px; font-weight: 700; line-height: 16px; white-space: nowrap }
-.saved { background: var(--mint) }
-.luck { background: #27505f; color: var(--foam) }
