@@ -28,7 +28,7 @@ claim before Logbook.record(_, round, attempt, move) {
   match move {
     :heat(heat) => any decide returned decided { decided == heat }
     :announcement(named) => any refute(_, _, judged) returned _ { judged == named }
-    :hint => was_agreed(Seen { round, attempt })
+    :coach_asked => was_agreed(Seen { round, attempt })
   }
 }
 
@@ -37,7 +37,7 @@ claim before PracticeGame.play(_, move) {
   match move {
     :heat(heat) => any decide returned decided { decided == heat }
     :announcement(named) => any refute(_, _, judged) returned _ { judged == named }
-    :hint => false
+    :coach_asked => false
   }
 }
 
@@ -50,7 +50,7 @@ claim before showing.arrange(order) { order == regatta.picks }
 // that came first in the same handler, task or view. So code that may reach `suggest`, as the pace
 // and a heat's mark do, makes one of these calls even where its answer is certain.
 claim before suggest(_, _) {
-  progress.record(:hint) returned true
+  progress.record(:coach_asked) returned true
     or coaching.was_asked returned true
     or progress.is_won returned true
 }

@@ -22,7 +22,7 @@ pub action ask() {
       accept: "Yes, coach me",
       decline: "No, thanks",
     ) else return
-    if not progress.record(:hint, agreed) { return }
+    if not progress.record(:coach_asked, agreed) { return }
   }
 
   if suggest(regatta.game.evidence, progress.round) is some(lineup) {

@@ -156,7 +156,7 @@ fn marks(tab: BrowserTab) -> List<Text> {
 test "after following the coach, every pace is par and every heat is the coach's" {
   set_time_limit(120s)
   round = each(Round.all)
-  tab = open_debrief(round, [:hint] + won_by_coach(round))
+  tab = open_debrief(round, [:coach_asked] + won_by_coach(round))
   expect marks(tab).is_empty()
   steps = at_each_step(tab, () => {
     ran = tab.texts(css("#ran-next .name")).sorted()
@@ -210,7 +210,7 @@ test "a first heat is only luck if it's as full as the coach's" {
 // It has a false call, the coach's seven heats, and then the first of them again.
 fn overrun_cup() -> List<Move> {
   coached = won_by_coach(:kelp_cup)
-  [:announcement([0, 1, 2]), :hint] + coached[..7] + [coached[0], coached[7]]
+  [:announcement([0, 1, 2]), :coach_asked] + coached[..7] + [coached[0], coached[7]]
 }
 
 test "a heat that's run after the answer was proved costs one, and a false call is no step" {

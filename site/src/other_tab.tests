@@ -35,7 +35,7 @@ fn each_change() -> Text {
   each(
     in_rock_pool(sorting_heats[..2]),
     in_rock_pool(sorting_heats[..1] + [:announcement([0])]),
-    in_rock_pool(sorting_heats[..1] + [:hint]),
+    in_rock_pool(sorting_heats[..1] + [:coach_asked]),
     in_rock_pool(quick_rock_pool),
     in_rock_pool([], seed: 2),
     in_rock_pool(sorting_heats[..1], seed: 2),

@@ -37,7 +37,7 @@ pub fn play_in_narrows(tab: BrowserTab, moves: [Move]) {
     match move {
       :heat(heat) => expect race(tab, in_narrows(heat.reversed())) == names_of(:narrows, heat)
       :announcement(named) => call_out(tab, in_narrows(named))
-      :hint => panic("these moves need no coach")
+      :coach_asked => panic("these moves need no coach")
     }
   }
 }

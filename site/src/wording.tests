@@ -34,7 +34,7 @@ test "an objection is about the first place that's contradicted" {
 
 test "a victory counts false calls against par" {
   expect victory(Game.replay(:rock_pool, sorting_heats)) == "Proved in 3 heats. That's 1 under par."
-  slips: List<Move> = [:announcement([0]), :announcement([1]), :hint]
+  slips: List<Move> = [:announcement([0]), :announcement([1]), :coach_asked]
   expect victory(Game.replay(:rock_pool, sorting_heats + slips))
     == "Proved in 3 heats and 2 false calls. That's 1 over par, with coaching."
 }

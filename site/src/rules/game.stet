@@ -6,8 +6,10 @@ import ./goal { is_proved, refute }
 import ./ranking { Ranking, Swimmer }
 import ./round { Round }
 
-pub type Move = heat(Heat) | announcement(List<Swimmer>) | hint
-Move is Json
+pub type Move = heat(Heat) | announcement(List<Swimmer>) | coach_asked
+
+// Players' saves have the older name.
+Move is Json { coach_asked as "hint" }
 
 pub type PearlCount = Int where 0 <= it <= 3
 
@@ -112,8 +114,8 @@ pub fn Game.play(edit self, move: Move) {
     @winners == old @winners and @false_calls == old @false_calls
   }
 
-  // Only a hint counts as coaching, and nothing undoes it.
-  claim @is_coached == (old @is_coached or (move is :hint and not old @is_won()))
+  // Only asking the coach counts as coaching, and nothing undoes it.
+  claim @is_coached == (old @is_coached or (move is :coach_asked and not old @is_won()))
 
   // A player who has the proof is never turned away, whatever `can_announce` says.
   claim if move is :announcement(named) and is_proved(old @evidence, @round.goal, named) {
@@ -134,7 +136,7 @@ pub fn Game.play(edit self, move: Move) {
         @false_calls += 1
       }
     }
-    :hint if not @is_won() => @is_coached = true
+    :coach_asked if not @is_won() => @is_coached = true
     else => return
   }
 }
